@@ -1,0 +1,64 @@
+// JSON-RPC 2.0, with one message on each line.
+import json { Json, RawJson }
+
+const max_id_size = 100
+
+pub type Id = number(Int) | text(Text)
+pub Id is Json { tag = :untagged }
+
+// A request without an id is a notification, and gets no answer.
+pub data Request { id: Id?, method: Text, params: Text }
+
+pub table Problem | code: Int {
+  not_json        | -32700
+  invalid_request | -32600
+  no_such_method  | -32601
+  invalid_params  | -32602
+  server_full     | -32000
+}
+
+pub data Refusal { problem: Problem, message: Text }
+
+// A line that isn't a request. `id` is its id, if it has one that can be read.
+pub data BadLine { id: Id?, refusal: Refusal }
+
+pub fn parse(line: [u8]) -> Request {
+  message = json.parse(line) catch e { fail bad_line(none, :not_json, e.public_message()) }
+  id: Id? = match message.at("id").value() {
+    :missing => none
+    :number(digits) if digits.to_int() is some(number) => :number(number)
+    :text(text) if text.size <= max_id_size => :text(text)
+    else => fail bad_line(none, :invalid_request, "an id is an integer or a short string")
+  }
+
+  method = message.at("method").as_text()
+    else fail bad_line(id, :invalid_request, "a request is one object, with a method")
+  if message.at("jsonrpc").as_text() != "2.0" {
+    fail bad_line(id, :invalid_request, `a request needs "jsonrpc":"2.0"`)
+  }
+
+  params = message.at("params")
+  Request { id, method, params: if params.has_value() { params.json() } else { `{}` } }
+}
+
+fn bad_line(id: Id?, problem: Problem, message: Str) -> BadLine {
+  BadLine { id, refusal: Refusal { problem, message } }
+}
+
+// An unknown field is refused, since a misspelled "closed" would otherwise leave a lane open.
+pub fn Request.read_params<T: Json + Owned>(self) -> T {
+  json.decode_strict<T>(@params) catch e {
+    fail Refusal { problem: :invalid_params, message: e.public_message() }
+  }
+}
+
+pub fn result_line(id: Id, result: RawJson) -> Text {
+  envelope().put("id", id).json("result", result).finish() + "\n"
+}
+
+pub fn error_line(id: Id?, refusal: Refusal) -> Text {
+  error = json.object().put("code", refusal.problem.code).text("message", refusal.message)
+  envelope().put("id", id).object("error", error).finish() + "\n"
+}
+
+fn envelope() -> json.Writer { json.object().text("jsonrpc", "2.0") }

@@ -1,0 +1,30 @@
+fn answer_to(line: Str) -> (Id?, Problem)? {
+  _ = parse(line) catch bad { return (bad.id, bad.refusal.problem) }
+  none
+}
+
+test "an id is a number, a string or missing, and params may be left out" {
+  expect parse(`{"jsonrpc":"2.0","id":7,"method":"m","params":{"a":1}}`)
+    == Request { id: :number(7), method: "m", params: `{"a":1}` }
+  expect parse(`{"jsonrpc":"2.0","id":"7","method":"m"}`)
+    == Request { id: :text("7"), method: "m", params: `{}` }
+  expect parse(`{"jsonrpc":"2.0","method":"m"}`).id is none
+}
+
+test "a line that isn't a request is refused, under its id if it has one" {
+  expect answer_to("hello") is some((none, :not_json))
+  expect answer_to("[]") is some((none, :invalid_request))
+  expect answer_to(`{"jsonrpc":"2.0","id":1.5,"method":"m"}`) is some((none, :invalid_request))
+  expect answer_to(`{"jsonrpc":"2.0","id":null,"method":"m"}`) is some((none, :invalid_request))
+  expect answer_to(`{"jsonrpc":"2.0","id":3}`) is some((some(:number(3)), :invalid_request))
+  expect answer_to(`{"id":3,"method":"m"}`) is some((some(:number(3)), :invalid_request))
+}
+
+test "any bytes are parsed or refused" (line: List<u8>) {
+  _ = parse(line) catch _ { return }
+}
+
+test "an answer is one line, whatever its message holds" (id: Id?, refusal: Refusal) {
+  line = error_line(id, refusal)
+  expect line.find('\n') == line.size - 1
+}
