@@ -1,5 +1,6 @@
 // Neighborhoods for the other tests.
 import ./neighborhood { BlockEntry, Description, LaneEntry, Neighborhood, ShelterEntry }
+import ./scenario { Scenario }
 
 // Each lane is (from, to, minutes, capacity), and is named "from-to".
 pub fn describe(
@@ -31,4 +32,12 @@ pub fn hillside() -> Description {
     [("school", 40), ("park", 100)],
     [("elm", "oak", 1, 10), ("oak", "school", 2, 10), ("elm", "park", 4, 5)],
   )
+}
+
+pub fn closing(take neighborhood: Neighborhood, closed: [Size] = []) -> Scenario {
+  Scenario { neighborhood: Frozen.of(neighborhood), closed: Set.of(closed) }
+}
+
+pub fn hillside_closing(closed: [Size]) -> Scenario {
+  closing(Neighborhood(hillside()) catch e { panic("{e.message}") }, closed)
 }
