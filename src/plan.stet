@@ -1,0 +1,85 @@
+// A plan that has passed the safety check, and where it has everyone in each minute.
+import json { Json }
+import ./safety { Group }
+import ./scenario { Scenario }
+
+// Anyone who isn't in a group stays at home. A plan that was cut short leaves more people there
+// than are stranded.
+pub type Plan {
+  pub readonly scenario: Scenario,
+  pub readonly groups: List<Group>,
+  pub readonly stranded: Size,
+  // Those who could be sheltered, but aren't in a group yet.
+  unplanned: Size,
+}
+  claim safety.obeys_every_rule(@scenario, @groups)
+  claim @groups.sum(group => group.people) + @stranded + @unplanned == population(@scenario)
+
+spec fn population(scenario: Scenario) -> Int {
+  scenario.neighborhood.places.sum(place => place.people)
+}
+
+// Only a bug in the planner can cause the panic, and then no plan is better than a wrong one.
+pub fn Plan.new(take scenario: Scenario, take groups: List<Group>) -> Plan {
+  if not safety.is_safe(scenario, groups) { panic("the planner proposed an unsafe plan") }
+  stranded = scenario.stranded()
+  unplanned = scenario.neighborhood.population() - stranded - groups.sum(group => group.people)
+  Plan { scenario, groups, stranded, unplanned }
+}
+
+pub data Census is Json {
+  minute: Size,
+  waiting: Size,
+  walking: Size,
+  sheltered: Size,
+  stranded: Size,
+}
+
+type Activity = waiting | walking | sheltered
+
+fn activity(group: Group, minute: Size) -> Activity {
+  if minute >= group.arrival() { return :sheltered }
+  if minute < group.departure() { return :waiting }
+  if group.legs.any(leg => leg.start <= minute < leg.end) { :walking } else { :waiting }
+}
+
+pub fn Plan.census(self, minute: Size) -> Census {
+  // Every person is counted exactly once.
+  claim result.waiting + result.walking + result.sheltered + result.stranded
+    == population(@scenario)
+  claim result.stranded == @stranded and result.minute == minute
+
+  // Nobody counts as sheltered before arriving, and everybody does afterward.
+  claim result.sheltered == arrived_by(@groups, minute)
+
+  var census = Census { minute, waiting: @unplanned, walking: 0, sheltered: 0, stranded: @stranded }
+  for i, group in @groups {
+    invariant census.waiting + census.walking + census.sheltered
+      == @unplanned + @groups[..i].sum(counted => counted.people)
+
+    match activity(group, minute) {
+      :waiting => census.waiting += group.people
+      :walking => census.walking += group.people
+      :sheltered => census.sheltered += group.people
+    }
+  }
+
+  census
+}
+
+spec fn arrived_by(groups: [Group], minute: Size) -> Int {
+  groups.sum(group => if group.arrival() <= minute { group.people } else { 0 })
+}
+
+// The minute in which the last person arrives, or none if the plan leaves out anyone who isn't
+// stranded.
+pub fn Plan.finishing_minute(self) -> Size? {
+  claim (result is not none)
+    == (@groups.sum(group => group.people) + @stranded == population(@scenario))
+  claim if result is some(minute) {
+    arrived_by(@groups, minute) + @stranded == population(@scenario)
+  }
+
+  if @unplanned > 0 { return none }
+  @groups.map(group => group.arrival()).max() else 0
+}
