@@ -1,5 +1,9 @@
 // Neighborhoods for the other tests.
-import ./neighborhood { BlockEntry, Description, LaneEntry, Neighborhood, ShelterEntry }
+import random
+import ./neighborhood {
+  BlockEntry, Description, LaneEntry, Neighborhood, ShelterEntry, max_minutes,
+}
+import ./planner { Planner }
 import ./scenario { Scenario }
 
 // Each lane is (from, to, minutes, capacity), and is named "from-to".
@@ -22,7 +26,7 @@ pub fn build(
   shelters: [(Str, Int)],
   lanes: [(Str, Str, Int, Int)],
 ) -> Neighborhood {
-  Neighborhood(describe(blocks, shelters, lanes)) catch e { panic("{e.message}") }
+  checked(describe(blocks, shelters, lanes))
 }
 
 // The places are elm 0, oak 1, school 2 and park 3.
@@ -38,6 +42,47 @@ pub fn closing(take neighborhood: Neighborhood, closed: [Size] = []) -> Scenario
   Scenario { neighborhood: Frozen.of(neighborhood), closed: Set.of(closed) }
 }
 
-pub fn hillside_closing(closed: [Size]) -> Scenario {
-  closing(Neighborhood(hillside()) catch e { panic("{e.message}") }, closed)
+pub fn hillside_closing(closed: [Size]) -> Scenario { closing(checked(hillside()), closed) }
+
+// A small, crowded neighborhood. Its shelters are often too small, and some lanes are closed.
+pub fn random_scenario(seed: u32) -> Scenario {
+  var rng = random.new(seed)
+  blocks = List.filled_by(1 + rng.below(7), i => BlockEntry {
+    name: "b{i}",
+    people: rng.below(3) * rng.below(15),
+  })
+
+  shelters =
+    List.filled_by(1 + rng.below(4), i => ShelterEntry { name: "s{i}", size: rng.below(30) })
+  var names = blocks.map(block => block.name) + shelters.map(shelter => shelter.name)
+  var lanes = List<LaneEntry>(), closed = List<Size>()
+  for i in 0..rng.below(3 * names.size) {
+    rng.shuffle(edit names)
+    minutes = 1 + rng.below(if rng.below(3) == 0 { 9 } else { 2 })
+    lanes.push(LaneEntry {
+      name: "l{i}",
+      from: names[0],
+      to: names[1],
+      minutes,
+      capacity: 1 + rng.below(4),
+    })
+
+    if rng.below(8) == 0 { closed.push(i) }
+  }
+
+  closing(checked(Description { blocks, shelters, lanes }), closed)
+}
+
+fn checked(description: Description) -> Neighborhood {
+  Neighborhood(description) catch e { panic("{e.message}") }
+}
+
+// Plans until everyone who can be is sheltered, or until the deadline.
+pub fn planned(scenario: Scenario, deadline: Size = max_minutes) -> Planner {
+  var planner = Planner(scenario)
+  loop {
+    while planner.route_more() {}
+    if planner.is_done() or planner.minute == deadline { return planner }
+    planner.allow_another_minute()
+  }
 }

@@ -1,0 +1,207 @@
+// Finds how to shelter the most people by a given minute, and then by the next.
+//
+// This is a maximum flow over time. A node is a place in one minute, and leads to the same place a
+// minute later, or down a lane. Each search goes backward from the shelters that have room, until
+// it meets someone who has no route yet. On the way it may undo steps that others had been given,
+// so an early choice never costs anyone their place or makes the drill longer.
+//
+// A search takes the path with the least new walking. So it never sends people into a lane against
+// others, since it's shorter for each party to wait and take over the other's route. That's why the
+// two directions can be counted apart here, although they share the lane's capacity.
+import graph
+import ./neighborhood { Capacity, WalkingTime, max_blocks, max_minutes, max_shelters }
+import ./scenario { Scenario }
+
+const max_nodes = (max_blocks + max_shelters) * (max_minutes + 1)
+
+// One direction of an open lane. Ways come in pairs, so the opposite of way n is `n ^ 1`.
+pub data Way { lane: Size, from: Size, to: Size, minutes: WalkingTime, capacity: Capacity }
+
+data Node { place: Size, minute: Size }
+
+pub type Planner {
+  pub readonly scenario: Scenario,
+  pub readonly ways: List<Way>,
+  ways_from: List<List<Size>>,
+  shelters: List<Size>,
+  // The time allowed so far.
+  pub readonly minute: Size = 0,
+  pub readonly sheltered: Size = 0,
+  // Everyone who isn't stranded.
+  pub readonly goal: Size,
+  // For each place, its people who have no route yet.
+  pub readonly unrouted: List<Size>,
+  // For each minute and way, the people who enter it then.
+  pub readonly entering: List<List<u16>>,
+  // For each minute and place, the people who stay for the next minute. The last row is sheltered.
+  staying: List<List<u32>>,
+  // For each place, a minute before which nobody without a route can get there, whatever is undone.
+  // Searches skip those nodes, which keeps them to a thin band of the most recent minutes.
+  earliest: List<Size>,
+  search: graph.Search = graph.Search.new(max_nodes),
+}
+
+pub fn Planner.new(scenario: Scenario) -> Planner {
+  places = scenario.neighborhood.places
+  var ways = List<Way>(), ways_from = List.filled(places.size, List<Size>())
+  for number, lane in scenario.neighborhood.lanes {
+    if scenario.closed.has(number) { continue }
+    for (from, to) in [(lane.from, lane.to), (lane.to, lane.from)] {
+      ways_from[from].push(ways.size)
+      ways.push(Way { lane: number, from, to, minutes: lane.minutes, capacity: lane.capacity })
+    }
+  }
+
+  var shelters = List<Size>()
+  for number, place in places {
+    if place.room > 0 { shelters.push(number) }
+  }
+
+  Planner {
+    scenario,
+    entering: [List.filled(ways.size, u16(0))],
+    ways,
+    ways_from,
+    shelters,
+    goal: scenario.neighborhood.population() - scenario.stranded(),
+    unrouted: places.map(place => Size(place.people)),
+    staying: [List.filled(places.size, u32(0))],
+    earliest: List.filled(places.size, Size(0)),
+  }
+}
+
+pub fn Planner.is_done(self) -> Bool { @sheltered == @goal }
+
+pub fn Planner.allow_another_minute(edit self) {
+  require @minute < max_minutes
+
+  @entering.push(List.filled(@ways.size, u16(0)))
+  @staying.push(copy @staying[@minute])
+  @minute += 1
+}
+
+// Does one search's worth of work. Returns false once nobody else can arrive in the time allowed.
+pub fn Planner.route_more(edit self) -> Bool {
+  if @is_done() { return false }
+  if @search_back_from(@shelters.filter(shelter => @room_left(shelter) > 0)) is some(path) {
+    @send_along(path)
+    return true
+  }
+
+  // A new minute has just one way to reopen skipped nodes: someone can now get to a full shelter,
+  // and free one of its earlier arrivals to walk on.
+  if @search_back_from(@shelters.filter(shelter => @may_reopen(shelter))) is none { return false }
+  for edit minute in @earliest { minute = 0 }
+  true
+}
+
+fn Planner.room_left(self, shelter: Size) -> Int {
+  @scenario.neighborhood.places[shelter].room - Int(@staying[@minute][shelter])
+}
+
+fn Planner.may_reopen(self, shelter: Size) -> Bool {
+  @minute > 0 and @earliest[shelter] == @minute and @staying[@minute - 1][shelter] > 0
+}
+
+fn Planner.number_of(self, node: Node) -> Size { node.minute * @ways_from.size + node.place }
+
+fn Planner.node_at(self, number: Size) -> Node {
+  Node { place: number % @ways_from.size, minute: number / @ways_from.size }
+}
+
+// Returns a path that leads back from one of the shelters to a block with unrouted people. If
+// there's none, later searches skip every node that this one tried.
+fn Planner.search_back_from(edit self, shelters: [Size]) -> graph.ShortestPath? {
+  starts =
+    shelters.map(place => graph.Step { to: @number_of(Node { place, minute: @minute }), cost: 0 })
+  @search.start(starts)
+  var tried = List<Node>()
+  while @search.next() is some((number, _)) {
+    node = @node_at(number)
+    if @unrouted[node.place] > 0 { return @search.paths.path(number) }
+    tried.push(node)
+    @step_back_from(node)
+  }
+
+  for node in tried {
+    @earliest[node.place] = max(@earliest[node.place], node.minute + 1)
+  }
+
+  none
+}
+
+// Someone can be here by having waited or walked, or by not taking a wait or a walk from here.
+fn Planner.step_back_from(edit self, node: Node) {
+  Node { place, minute } = node
+  @consider(place, minute - 1)
+  if minute < @minute and @staying[minute][place] > 0 { @consider(place, minute + 1) }
+
+  for i in 0..@ways_from[place].size {
+    outward = @ways_from[place][i]
+    inward = outward ^ 1
+    Way { to: neighbor, minutes, capacity, .. } = @ways[outward]
+    if minute >= minutes and @entering[minute - minutes][inward] < capacity {
+      @consider(neighbor, minute - minutes, way: inward, walking: minutes)
+    }
+
+    if @entering[minute][outward] > 0 { @consider(neighbor, minute + minutes, way: outward) }
+  }
+}
+
+inline fn Planner.consider(edit self, place: Size, minute: Int, way: Size = 0, walking: Size = 0) {
+  if minute < @earliest[place] { return }
+  to = @number_of(Node { place, minute })
+  _ = @search.relax(graph.Step { to, cost: u32(walking), edge: u32(way) })
+}
+
+// What a step of a path changes. An undone step frees people who had been given it.
+type Move =
+  | wait(Node)
+  | undo_wait(Node)
+  | walk(way: Size, start: Size)
+  | undo_walk(way: Size, start: Size)
+
+fn move_between(from: Node, to: Node, way: Size) -> Move {
+  if from.place == to.place {
+    if from.minute < to.minute { :wait(from) } else { :undo_wait(to) }
+  } else {
+    if from.minute < to.minute { :walk(way, from.minute) } else { :undo_walk(way, to.minute) }
+  }
+}
+
+// Routes as many people as the path has room for.
+fn Planner.send_along(edit self, path: graph.ShortestPath) {
+  nodes = path.nodes.map(number => @node_at(number))
+  shelter = nodes[0].place
+  home = nodes[nodes.size - 1]
+  moves = List.filled_by(path.edges.size, i => move_between(nodes[i + 1], nodes[i], path.edges[i]))
+
+  var people = min(@unrouted[home.place], @room_left(shelter))
+  for move in moves {
+    if @limit_of(move) is some(limit) { people = min(people, limit) }
+  }
+
+  @unrouted[home.place] -= people
+  for minute in 0..home.minute { @staying[minute][home.place] += u32(people) }
+  for move in moves { @make(move, people) }
+  @staying[@minute][shelter] += u32(people)
+  @sheltered += people
+}
+
+fn Planner.limit_of(self, move: Move) -> Int? {
+  match move {
+    :wait(_) => none
+    :undo_wait(node) => Int(@staying[node.minute][node.place])
+    :walk(way, start) => @ways[way].capacity - Int(@entering[start][way])
+    :undo_walk(way, start) => Int(@entering[start][way])
+  }
+}
+
+fn Planner.make(edit self, move: Move, people: Size) {
+  match move {
+    :wait(node) => @staying[node.minute][node.place] += u32(people)
+    :undo_wait(node) => @staying[node.minute][node.place] -= u32(people)
+    :walk(way, start) => @entering[start][way] += u16(people)
+    :undo_walk(way, start) => @entering[start][way] -= u16(people)
+  }
+}
