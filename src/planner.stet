@@ -4,15 +4,20 @@
 // minute later, or down a lane. Each search goes backward from the shelters that have room, until
 // it meets someone who has no route yet. On the way it may undo steps that others had been given,
 // so an early choice never costs anyone their place or makes the drill longer.
-//
-// A search takes the path with the least new walking. So it never sends people into a lane against
-// others, since it's shorter for each party to wait and take over the other's route. That's why the
-// two directions can be counted apart here, although they share the lane's capacity.
 import graph
 import ./neighborhood { Capacity, WalkingTime, max_blocks, max_minutes, max_shelters }
 import ./scenario { Scenario }
 
 const max_nodes = (max_blocks + max_shelters) * (max_minutes + 1)
+
+// A search takes the cheapest path, by these costs for each new minute. Waiting at home is free, so
+// people don't crowd in front of a narrow lane.
+//
+// Walking has to cost more than twice as much as waiting. Then nobody is sent into a lane against
+// others, since it's cheaper for both parties to wait and take over each other's routes. That's why
+// the two directions can be counted apart here, although they share the lane's capacity.
+const waiting_cost = 1
+const walking_cost = 3
 
 // One direction of an open lane. Ways come in pairs, so the opposite of way n is `n ^ 1`.
 pub data Way { lane: Size, from: Size, to: Size, minutes: WalkingTime, capacity: Capacity }
@@ -133,7 +138,7 @@ fn Planner.search_back_from(edit self, shelters: [Size]) -> graph.ShortestPath? 
 // Someone can be here by having waited or walked, or by not taking a wait or a walk from here.
 fn Planner.step_back_from(edit self, node: Node) {
   Node { place, minute } = node
-  @consider(place, minute - 1)
+  @consider(place, minute - 1, cost: waiting_cost)
   if minute < @minute and @staying[minute][place] > 0 { @consider(place, minute + 1) }
 
   for i in 0..@ways_from[place].size {
@@ -141,17 +146,17 @@ fn Planner.step_back_from(edit self, node: Node) {
     inward = outward ^ 1
     Way { to: neighbor, minutes, capacity, .. } = @ways[outward]
     if minute >= minutes and @entering[minute - minutes][inward] < capacity {
-      @consider(neighbor, minute - minutes, way: inward, walking: minutes)
+      @consider(neighbor, minute - minutes, way: inward, cost: walking_cost * minutes)
     }
 
     if @entering[minute][outward] > 0 { @consider(neighbor, minute + minutes, way: outward) }
   }
 }
 
-inline fn Planner.consider(edit self, place: Size, minute: Int, way: Size = 0, walking: Size = 0) {
+inline fn Planner.consider(edit self, place: Size, minute: Int, way: Size = 0, cost: Size = 0) {
   if minute < @earliest[place] { return }
   to = @number_of(Node { place, minute })
-  _ = @search.relax(graph.Step { to, cost: u32(walking), edge: u32(way) })
+  _ = @search.relax(graph.Step { to, cost: u32(cost), edge: u32(way) })
 }
 
 // What a step of a path changes. An undone step frees people who had been given it.

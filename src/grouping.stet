@@ -1,0 +1,51 @@
+// Turns the planner's counts for each lane and minute into groups, each with a whole walk.
+import ./plan { Plan }
+import ./planner { Planner, Way }
+import ./safety { Group, Leg }
+
+// People who have walked together so far. They have no legs while they're still at home.
+data Party { people: Size, legs: List<Leg> = [] }
+
+// Plays the planner's minutes through, and follows who ends up where.
+pub fn plan_of(planner: Planner) -> Plan {
+  var parties_at = List<List<Party>>()
+  for number, place in planner.scenario.neighborhood.places {
+    people = place.people - planner.unrouted[number]
+    parties_at.push(if people > 0 { [Party { people }] } else { [] })
+  }
+
+  var arrivals = List.filled(planner.minute + 1, List<(Size, Party)>())
+  for minute, entering in planner.entering {
+    for (place, party) in replace(edit arrivals[minute], []) { parties_at[place].push(party) }
+    for number, way in planner.ways {
+      var places_left = Int(entering[number])
+      while places_left > 0 {
+        var party = take_newest(edit parties_at[way.from], places_left)
+        places_left -= party.people
+        party.walk(way, minute)
+        arrivals[minute + way.minutes].push((way.to, party))
+      }
+    }
+  }
+
+  groups = parties_at.flatten().map(party => Group { people: party.people, legs: party.legs })
+  Plan(planner.scenario, groups)
+}
+
+// The newest arrivals leave first, so people do their waiting at home where they can, and whoever
+// reaches a shelter first gets to stay.
+fn take_newest(edit parties: List<Party>, at_most: Size) -> Party {
+  edit newest = parties[parties.size - 1]
+  if newest.people <= at_most { return parties.remove(parties.size - 1) }
+  newest.people -= at_most
+  Party { people: at_most, legs: newest.legs }
+}
+
+// People who would come back to a place wait there instead, which only frees room in the lanes.
+fn Party.walk(edit self, way: Way, start: Size) {
+  if @legs.find_where(leg => leg.from == way.to) is some(first_left) {
+    @legs.truncate(first_left)
+  } else {
+    @legs.push(Leg { lane: way.lane, from: way.from, to: way.to, start, end: start + way.minutes })
+  }
+}
