@@ -24,11 +24,15 @@ pub data Way { lane: Size, from: Size, to: Size, minutes: WalkingTime, capacity:
 
 data Node { place: Size, minute: Size }
 
+// The planner's `earliest`, once nobody else could arrive by `minute`. It's a minimum cut: every
+// lane that leads into its skipped nodes from the others is full.
+pub data Cut { minute: Size, earliest: List<Size> }
+
 pub type Planner {
   pub readonly scenario: Scenario,
   pub readonly ways: List<Way>,
   ways_from: List<List<Size>>,
-  shelters: List<Size>,
+  pub readonly shelters: List<Size>,
   // The time allowed so far.
   pub readonly minute: Size = 0,
   pub readonly sheltered: Size = 0,
@@ -43,6 +47,8 @@ pub type Planner {
   // For each place, a minute before which nobody without a route can get there, whatever is undone.
   // Searches skip those nodes, which keeps them to a thin band of the most recent minutes.
   earliest: List<Size>,
+  // The cut of the latest minute that was too short for everyone.
+  pub readonly cut: Cut? = none,
   search: graph.Search = graph.Search.new(max_nodes),
 }
 
@@ -95,7 +101,11 @@ pub fn Planner.route_more(edit self) -> Bool {
 
   // A new minute has just one way to reopen skipped nodes: someone can now get to a full shelter,
   // and free one of its earlier arrivals to walk on.
-  if @search_back_from(@shelters.filter(shelter => @may_reopen(shelter))) is none { return false }
+  if @search_back_from(@shelters.filter(shelter => @may_reopen(shelter))) is none {
+    @cut = Cut { minute: @minute, earliest: @earliest }
+    return false
+  }
+
   for edit minute in @earliest { minute = 0 }
   true
 }

@@ -1,0 +1,65 @@
+import ./model { most_sheltered }
+import ./neighborhood { BlockEntry, Description, LaneEntry, Neighborhood, ShelterEntry }
+import ./samples { build, closing, planned, random_scenario }
+import ./scenario { Scenario }
+
+test "the narrowest lane on the way is the bottleneck" {
+  lanes = [("a", "b", 1, 50), ("c", "b", 1, 10), ("c", "s", 1, 20)]
+  scenario = closing(build([("a", 45), ("b", 0), ("c", 0)], [("s", 99)], lanes))
+  narrow = FullLane { lane: 1, from: 1, to: 2, full_minutes: 4 }
+  expect find(planned(scenario)) == Bottlenecks { minute: 6, lanes: [narrow], shelters: [] }
+}
+
+test "a shelter that sends people farther is a bottleneck" {
+  lanes = [("a", "near", 1, 50), ("a", "far", 5, 50)]
+  scenario = closing(build([("a", 10)], [("near", 4), ("far", 99)], lanes))
+  expect find(planned(scenario)) == Bottlenecks { minute: 4, lanes: [], shelters: [1] }
+}
+
+test "a long walk down a wide lane has no bottleneck, and nor does an empty drill" {
+  scenario = closing(build([("a", 10)], [("s", 99)], [("a", "s", 9, 50)]))
+  expect find(planned(scenario)) == Bottlenecks { minute: 8, lanes: [], shelters: [] }
+  expect find(planned(closing(build([], [], [])))) is none
+}
+
+// Makes every lane and shelter huge, apart from the bottlenecks.
+fn enlarge_all_but(bottlenecks: Bottlenecks, scenario: Scenario) -> Scenario {
+  places = scenario.neighborhood.places
+  var description = Description { blocks: [], shelters: [], lanes: [] }
+  for number, place in places {
+    if place.room == 0 {
+      description.blocks.push(BlockEntry { name: place.name, people: place.people })
+    } else {
+      size = if bottlenecks.shelters.has(number) { place.room } else { 10_000 }
+      description.shelters.push(ShelterEntry { name: place.name, size })
+    }
+  }
+
+  for number, lane in scenario.neighborhood.lanes {
+    description.lanes.push(LaneEntry {
+      name: lane.name,
+      from: places[lane.from].name,
+      to: places[lane.to].name,
+      minutes: lane.minutes,
+      capacity: if bottlenecks.lanes.any(full => full.lane == number) {
+        lane.capacity
+      } else {
+        10_000
+      },
+    })
+  }
+
+  Scenario { ..scenario, neighborhood: Frozen.of(Neighborhood(description)) }
+}
+
+test "enlarging everything else would shelter nobody sooner" {
+  set_time_limit(120s)
+  for seed in 0..1_000 {
+    scenario = random_scenario(u32(seed))
+    planner = planned(scenario, deadline: if seed % 2 == 0 { 5 } else { 999 })
+    bottlenecks = find(planner) else continue
+    expect bottlenecks.minute == if planner.is_done() { planner.minute - 1 } else { planner.minute }
+    expect most_sheltered(enlarge_all_but(bottlenecks, scenario), bottlenecks.minute)
+      == most_sheltered(scenario, bottlenecks.minute)
+  }
+}
