@@ -1,5 +1,4 @@
 // Turns the planner's counts for each lane and minute into groups, each with a whole walk.
-import ./plan { Plan }
 import ./planner { Planner, Way }
 import ./safety { Group, Leg }
 
@@ -7,7 +6,7 @@ import ./safety { Group, Leg }
 data Party { people: Size, legs: List<Leg> = [] }
 
 // Plays the planner's minutes through, and follows who ends up where.
-pub fn plan_of(planner: Planner) -> Plan {
+pub fn groups_of(planner: Planner) -> List<Group> {
   var parties_at = List<List<Party>>()
   for number, place in planner.scenario.neighborhood.places {
     people = place.people - planner.unrouted[number]
@@ -28,8 +27,7 @@ pub fn plan_of(planner: Planner) -> Plan {
     }
   }
 
-  groups = parties_at.flatten().map(party => Group { people: party.people, legs: party.legs })
-  Plan(planner.scenario, groups)
+  parties_at.flatten().map(party => Group { people: party.people, legs: party.legs })
 }
 
 // The newest arrivals leave first, so people do their waiting at home where they can, and whoever

@@ -1,5 +1,8 @@
+import ./plan { Plan }
 import ./samples { build, closing, planned, random_scenario }
 import ./scenario { Scenario }
+
+fn plan_of(planner: Planner) -> Plan { Plan(planner.scenario, groups_of(planner)) }
 
 test "a block leaves in groups, as fast as the narrowest lane on its way allows" {
   lanes = [("a", "corner", 1, 50), ("corner", "s", 2, 10)]

@@ -71,11 +71,14 @@ spec fn arrived_by(groups: [Group], minute: Size) -> Int {
   groups.sum(group => if group.arrival() <= minute { group.people } else { 0 })
 }
 
+pub spec fn Plan.leaves_nobody_out(self) -> Bool {
+  @groups.sum(group => group.people) + @stranded == population(@scenario)
+}
+
 // The minute in which the last person arrives, or none if the plan leaves out anyone who isn't
 // stranded.
 pub fn Plan.finishing_minute(self) -> Size? {
-  claim (result is not none)
-    == (@groups.sum(group => group.people) + @stranded == population(@scenario))
+  claim (result is not none) == @leaves_nobody_out()
   claim if result is some(minute) {
     arrived_by(@groups, minute) + @stranded == population(@scenario)
   }

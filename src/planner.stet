@@ -129,6 +129,8 @@ fn Planner.node_at(self, number: Size) -> Node {
 fn Planner.search_back_from(edit self, shelters: [Size]) -> graph.ShortestPath? {
   starts =
     shelters.map(place => graph.Step { to: @number_of(Node { place, minute: @minute }), cost: 0 })
+
+  // allow(slow-guard): it visits each start once, as the search itself does.
   @search.start(starts)
   var tried = List<Node>()
   while @search.next() is some((number, _)) {

@@ -1,0 +1,76 @@
+// Runs one scenario, a minute at a time, until it finishes or something stops it.
+import json { Json }
+import ./bottlenecks { Bottlenecks }
+import ./grouping
+import ./neighborhood { max_minutes }
+import ./plan { Census, Plan }
+import ./planner { Planner }
+import ./scenario { Scenario }
+
+pub type TimeLimit = Int where 0 <= it <= max_minutes
+pub type StopReason = out_of_time | canceled | shutting_down | server_full
+
+pub data Finished { minutes: Size, sheltered: Size, stranded: Size }
+
+// It has no field named `minutes`, so that a client can't take its time for a finishing time.
+pub data CutShort {
+  reason: StopReason,
+  minutes_planned: Size,
+  sheltered: Size,
+  waiting: Size,
+  stranded: Size,
+}
+
+pub type Outcome = finished(Finished) | cut_short(CutShort)
+pub Outcome is Json { tag = :member("status") }
+
+// `sheltered` is the most that any plan could shelter by this minute.
+pub data Progress is Json { minute: Size, sheltered: Size, remaining: Size, stranded: Size }
+
+pub data Drill { outcome: Outcome, plan: Plan, bottlenecks: Bottlenecks? }
+
+// `announce` is called as each minute is settled. `interruption` is asked before each search, which
+// is often enough for it to let other tasks run too.
+pub fn run(
+  scenario: Scenario,
+  time_limit: TimeLimit,
+  announce: fn(Progress),
+  interruption: fn() -> StopReason?,
+) -> Drill {
+  // A drill is finished exactly when its plan shelters everyone who isn't stranded.
+  claim (result.outcome is :finished(_)) == result.plan.leaves_nobody_out()
+  claim identical(result.plan.scenario, scenario)
+
+  var planner = Planner(scenario)
+  stop_reason = route_minute_by_minute(edit planner, time_limit, announce, interruption)
+  plan = Plan(scenario, grouping.groups_of(planner))
+  Census { sheltered, waiting, stranded, .. } = plan.census(planner.minute)
+  outcome: Outcome = if plan.finishing_minute() is some(minutes) {
+    :finished(Finished { minutes, sheltered, stranded })
+  } else {
+    reason = stop_reason else panic("the planner was done, but its plan leaves people out")
+    :cut_short(CutShort { reason, minutes_planned: planner.minute, sheltered, waiting, stranded })
+  }
+
+  Drill { outcome, plan, bottlenecks: bottlenecks.find(planner) }
+}
+
+// Returns none if everyone who can be sheltered has a route.
+fn route_minute_by_minute(
+  edit planner: Planner,
+  time_limit: TimeLimit,
+  announce: fn(Progress),
+  interruption: fn() -> StopReason?,
+) -> StopReason? {
+  stranded = planner.scenario.stranded()
+  loop {
+    if not planner.is_done() and interruption() is some(reason) { return reason }
+    if planner.route_more() { continue }
+
+    remaining = planner.goal - planner.sheltered
+    announce(Progress { minute: planner.minute, sheltered: planner.sheltered, remaining, stranded })
+    if planner.is_done() { return none }
+    if planner.minute == time_limit { return :out_of_time }
+    planner.allow_another_minute()
+  }
+}

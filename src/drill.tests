@@ -1,0 +1,57 @@
+import ./samples { hillside_closing, random_scenario }
+
+fn outcome_within(time_limit: TimeLimit) -> Outcome {
+  run(hillside_closing([2]), time_limit, _ => {}, () => none).outcome
+}
+
+test "each minute is announced, up to the one in which the last person arrives" {
+  var heard = List<(Int, Int, Int, Int)>()
+  _ = run(
+    hillside_closing([2]),
+    max_minutes,
+    now => heard.push((now.minute, now.sheltered, now.remaining, now.stranded)),
+    () => none,
+  )
+  expect heard.map(now => now.1) == [0, 0, 10, 20, 30, 40]
+  expect heard[3] == (3, 20, 20, 10)
+}
+
+test "a time limit cuts a drill short, unless it's just enough" {
+  expect outcome_within(5) == :finished(Finished { minutes: 5, sheltered: 40, stranded: 10 })
+  expect outcome_within(4) == :cut_short(CutShort {
+    reason: :out_of_time,
+    minutes_planned: 4,
+    sheltered: 30,
+    waiting: 10,
+    stranded: 10,
+  })
+
+  expect outcome_within(0) is :cut_short(CutShort { sheltered: 0, waiting: 40, .. })
+}
+
+test "a drill with nobody to shelter is finished at once, even if it's canceled" {
+  expect run(hillside_closing([1, 2]), 0, _ => {}, () => :canceled).outcome
+    == :finished(Finished { minutes: 0, sheltered: 0, stranded: 50 })
+}
+
+test "wherever it's interrupted, a drill is whole or says that it isn't" (seed: u32, patience: u8) {
+  scenario = random_scenario(seed)
+  var asked = 0
+  drill = run(
+    scenario,
+    max_minutes,
+    _ => {},
+    () => {
+      asked += 1
+      if asked > patience { :canceled } else { none }
+    },
+  )
+
+  match drill.outcome {
+    :finished(_) => expect drill.outcome == run(scenario, max_minutes, _ => {}, () => none).outcome
+    :cut_short(part) => {
+      expect part.reason == :canceled and part.waiting > 0 and asked == Int(patience) + 1
+      expect part.sheltered + part.waiting + part.stranded == scenario.neighborhood.population()
+    }
+  }
+}
