@@ -1,0 +1,120 @@
+// A drill as the client sees it, with names in place of numbers.
+import json { Json }
+import ./bottlenecks { Bottlenecks }
+import ./drill { Drill, Outcome }
+import ./neighborhood { Neighborhood }
+import ./plan { Census, Plan }
+import ./scenario { Scenario }
+
+pub data Report is Json {
+  outcome: Outcome,
+  routes: List<Route>,
+  shelters: List<ShelterUse>,
+  left_at_home: List<BlockCount>,
+  stranded_areas: List<StrandedArea>,
+  bottlenecks: NamedBottlenecks?,
+  timeline: List<Census>,
+}
+
+pub data Route {
+  block: Text,
+  shelter: Text,
+  lanes: List<Text>,
+  people: Size,
+  groups: List<Departure>,
+}
+
+// `enters` has the minute in which the group enters each of its route's lanes.
+pub data Departure { people: Size, enters: List<Size>, arrives: Size }
+
+pub data ShelterUse { shelter: Text, people: Size, size: Size }
+pub data BlockCount { block: Text, people: Size }
+pub type Shortage = no_shelter | no_room
+pub data StrandedArea { blocks: List<Text>, stranded: Size, reason: Shortage }
+pub data NamedLane { lane: Text, from: Text, to: Text, full_minutes: Size }
+pub data NamedBottlenecks { minute: Size, lanes: List<NamedLane>, shelters: List<Text> }
+
+pub fn Report.new(drill: Drill) -> Report {
+  plan = drill.plan
+  last_minute = match drill.outcome {
+    :finished(finished) => finished.minutes
+    :cut_short(part) => part.minutes_planned
+  }
+
+  Report {
+    outcome: drill.outcome,
+    routes: routes(plan),
+    shelters: shelter_uses(plan),
+    left_at_home: left_at_home(plan),
+    stranded_areas: stranded_areas(plan.scenario),
+    bottlenecks: drill.bottlenecks.map(
+      found => name_bottlenecks(found, plan.scenario.neighborhood)
+    ),
+    timeline: List.filled_by(last_minute + 1, minute => plan.census(minute)),
+  }
+}
+
+// Routes go by block, and then by their first departure.
+fn routes(plan: Plan) -> List<Route> {
+  neighborhood = plan.scenario.neighborhood
+  var routes = Map<(Size, List<Size>), Route>()
+  for group in plan.groups.sorted_by(group => (group.home(), group.departure(), group.arrival())) {
+    lanes = group.legs.map(leg => leg.lane)
+    edit route = routes.get_or_insert_by((group.home(), lanes), () => Route {
+      block: neighborhood.places[group.home()].name,
+      shelter: neighborhood.places[group.shelter()].name,
+      lanes: lanes.map(lane => neighborhood.lanes[lane].name),
+      people: 0,
+      groups: [],
+    })
+
+    route.people += group.people
+    enters = group.legs.map(leg => leg.start)
+    route.groups.push(Departure { people: group.people, enters, arrives: group.arrival() })
+  }
+
+  routes.values()
+}
+
+fn shelter_uses(plan: Plan) -> List<ShelterUse> {
+  var shelters = plan.scenario.neighborhood.places.map(place => ShelterUse {
+    shelter: place.name,
+    people: 0,
+    size: place.room,
+  })
+
+  for group in plan.groups { shelters[group.shelter()].people += group.people }
+  shelters.filter(shelter => shelter.size > 0)
+}
+
+fn left_at_home(plan: Plan) -> List<BlockCount> {
+  var blocks = plan.scenario.neighborhood.places.map(place => BlockCount {
+    block: place.name,
+    people: place.people,
+  })
+
+  for group in plan.groups { blocks[group.home()].people -= group.people }
+  blocks.filter(block => block.people > 0)
+}
+
+fn stranded_areas(scenario: Scenario) -> List<StrandedArea> {
+  places = scenario.neighborhood.places
+  scenario.areas().filter(area => area.stranded() > 0).map(area => StrandedArea {
+    blocks: area.places.filter(place => places[place].people > 0).map(place => places[place].name),
+    stranded: area.stranded(),
+    reason: if area.room == 0 { :no_shelter } else { :no_room },
+  })
+}
+
+fn name_bottlenecks(found: Bottlenecks, neighborhood: Neighborhood) -> NamedBottlenecks {
+  NamedBottlenecks {
+    minute: found.minute,
+    lanes: found.lanes.map(full => NamedLane {
+      lane: neighborhood.lanes[full.lane].name,
+      from: neighborhood.places[full.from].name,
+      to: neighborhood.places[full.to].name,
+      full_minutes: full.full_minutes,
+    }),
+    shelters: found.shelters.map(shelter => neighborhood.places[shelter].name),
+  }
+}
