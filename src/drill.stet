@@ -8,7 +8,7 @@ import ./planner { Planner }
 import ./scenario { Scenario }
 
 pub type TimeLimit = Int where 0 <= it <= max_minutes
-pub type StopReason = out_of_time | canceled | shutting_down | server_full
+pub type StopReason = out_of_time | canceled | shutting_down
 
 pub data Finished { minutes: Size, sheltered: Size, stranded: Size }
 
@@ -25,7 +25,7 @@ pub type Outcome = finished(Finished) | cut_short(CutShort)
 pub Outcome is Json { tag = :member("status") }
 
 // `sheltered` is the most that any plan could shelter by this minute.
-pub data Progress is Json { minute: Size, sheltered: Size, remaining: Size, stranded: Size }
+pub data Progress { minute: Size, sheltered: Size, remaining: Size, stranded: Size }
 
 pub data Drill { outcome: Outcome, plan: Plan, bottlenecks: Bottlenecks? }
 

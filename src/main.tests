@@ -1,8 +1,10 @@
 // These tests run the real main on a simulated network and clock, so a wait takes no time and a
 // race can be repeated.
 import json
-import server/scenarios { checkpoint, send_sigterm, write_bytes }
-import ./samples { hillside }
+import tasks
+import server/scenarios { checkpoint, send_sigterm, wait, write_bytes, write_bytes_until }
+import ./neighborhood { Description }
+import ./samples { describe, hillside }
 
 fn with_server(scene: fn()) {
   scenarios.run(main, settings: ["--listen", "127.0.0.1:8090"], scene)
@@ -29,6 +31,40 @@ fn refusal(id: Int?, code: Int, message: Str) -> Text {
 fn load_hillside(connection: Str) {
   expect send(connection, call(0, "load", json.encode(hillside())))
     == result(0, `{"people":50,"room":140}`)
+}
+
+// Returns the value at `path` in each line that has one, as JSON.
+fn values(lines: Str, path: Str) -> List<Text> {
+  lines.lines().filter_map(line => value_in(json.parse(line).root(), path))
+}
+
+fn value_in(node: json.Node, path: Str) -> Text? {
+  (name, rest) = path.cut('.')
+  child = try node.get(name)
+  if rest is some(deeper) { value_in(child, deeper) } else { child.json() }
+}
+
+fn send_until_answered(connection: Str, text: Str, answers: Int) -> Text {
+  reply = write_bytes_until(connection, text, 60s, so_far => {
+    so_far.bytes().ends_with("\n") and so_far.bytes().utf8_lossy().count(`"2.0","id"`) >= answers
+  })
+
+  reply.bytes().utf8_lossy()
+}
+
+// Also checks that the call is answered once, and that no notice of it follows the answer.
+fn answer_to(id: Int, lines: Str) -> Text {
+  own = lines.lines().filter(line => (values(line, "id") + values(line, "params.id")).has("{id}"))
+  expect own.find_where(line => values(line, "id") != []) == own.size - 1
+  own[own.size - 1]
+}
+
+// This takes 1,400 minutes, which is enough notices to fill the socket and hold a call partway.
+fn slow_drill() -> Description { describe([("a", 3)], [("s", 9)], [("a", "s", 1_400, 3)]) }
+
+fn finished(minutes: Int, sheltered: Int, stranded: Int) -> Text {
+  `{"status":"finished",`
+    + "\"minutes\":{minutes},\"sheltered\":{sheltered},\"stranded\":{stranded}}"
 }
 
 test "a mistake is refused in words, and the connection goes on" with scenarios {
@@ -60,5 +96,77 @@ test "a shutdown doesn't wait for an idle client" with scenarios {
     send_sigterm()
     expect since.exit_codes() == [0]
     expect checkpoint().at - since.at < 1000
+  })
+}
+
+test "a scenario counts those sheltered in each minute, and then answers" with scenarios {
+  with_server(() => {
+    load_hillside("a")
+    lines = send("a", call(1, "scenario", `{"closed":["elm-park"]}`))
+    expect lines.lines()[3]
+      == `{"jsonrpc":"2.0","method":"progress","params":`
+        + `{"id":1,"minute":3,"sheltered":20,"remaining":20,"stranded":10}}`
+    expect values(lines, "params.sheltered") == ["0", "0", "10", "20", "30", "40"]
+    expect values(lines.lines()[6], "result.outcome") == [finished(5, 40, 10)]
+
+    short = send("a", call(1, "scenario", `{"max_minutes":4,"progress_every":3}`))
+    expect values(short, "params.minute") == ["0", "3"]
+    expect values(short, "result.outcome") == [
+      `{"status":"cut_short","reason":"out_of_time","minutes_planned":4,`
+        + `"sheltered":35,"waiting":15,"stranded":0}`,
+    ]
+  })
+}
+
+test "a scenario needs this connection's neighborhood, and names that are in it" with scenarios {
+  with_server(() => {
+    load_hillside("a")
+    expect send("b", call(1, "scenario", `{}`)) == refusal(1, -32001, "load a neighborhood first")
+    expect send("a", call(1, "scenario", `{"closed":["elm"]}`))
+      == refusal(1, -32602, "no lane is named 'elm'")
+    params = each(`{"close":["elm-oak"]}`, `{"max_minutes":1441}`, `{"progress_every":-1}`, "[]")
+    expect values(send("a", call(1, "scenario", params)), "error.code") == ["-32602"]
+  })
+}
+
+test "calls and clients that run at once each get their own answer" with scenarios {
+  with_server(() => {
+    other = describe([("a", 25)], [("s", 99)], [("a", "s", 3, 10)])
+    requests = call(0, "load", json.encode(hillside()))
+      + call(1, "scenario", `{"closed":["elm-park"]}`)
+      + call(2, "scenario", `{"closed":["elm-park","elm-oak"]}`)
+      + call(3, "load", json.encode(other))
+      + call(4, "scenario", `{}`)
+    replies = simulate(
+      only: [],
+      () => tasks.map_index(2, i => send_until_answered("client-{i}", requests, 5)),
+    )
+    for lines in replies {
+      expect values(answer_to(1, lines), "result.outcome") == [finished(5, 40, 10)]
+      expect values(answer_to(2, lines), "result.outcome") == [finished(3, 20, 30)]
+      expect values(answer_to(4, lines), "result.outcome") == [finished(5, 25, 0)]
+    }
+  })
+}
+
+test "a connection has at most eight calls, each with its own id" with scenarios {
+  with_server(() => {
+    _ = send("a", call(0, "load", json.encode(slow_drill())))
+    requests = [1, 2, 3, 4, 5, 6, 7, 8, 9, 1].map(id => call(id, "scenario", `{}`))
+    lines = send_until_answered("a", requests.join(""), 10)
+    expect values(lines, "error.code") == ["-32002", "-32600"]
+    expect values(lines, "result.outcome") == List.filled(8, finished(1_400, 3, 0))
+  })
+}
+
+test "a connection is closed ten minutes after its last answer" with scenarios {
+  with_server(() => {
+    load_hillside("a")
+    wait(9m)
+    _ = send("a", call(1, "scenario", `{}`))
+    wait(9m)
+    expect not write_bytes("a", "", 1s).is_closed()
+    wait(2m)
+    expect write_bytes("a", "", 1s).is_closed()
   })
 }

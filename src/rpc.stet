@@ -14,7 +14,10 @@ pub table Problem | code: Int {
   invalid_request | -32600
   no_such_method  | -32601
   invalid_params  | -32602
+  stopped         | -32603
   server_full     | -32000
+  not_loaded      | -32001
+  too_many_calls  | -32002
 }
 
 pub data Refusal { problem: Problem, message: Text }
@@ -59,6 +62,10 @@ pub fn result_line(id: Id, result: RawJson) -> Text {
 pub fn error_line(id: Id?, refusal: Refusal) -> Text {
   error = json.object().put("code", refusal.problem.code).text("message", refusal.message)
   envelope().put("id", id).object("error", error).finish() + "\n"
+}
+
+pub fn notice_line(method: Str, take params: json.Writer) -> Text {
+  envelope().text("method", method).object("params", params).finish() + "\n"
 }
 
 fn envelope() -> json.Writer { json.object().text("jsonrpc", "2.0") }

@@ -1,57 +1,126 @@
-// Handles one connection: it reads each request, and sends the answer.
+// Handles one connection: it reads requests, and sends answers and notices as they're ready.
 import json { RawJson }
 import net
 import tasks
 import server/listener
+import ./calls { Calls }
+import ./jobs { Job }
 import ./neighborhood { Description, Mistake, Neighborhood }
-import ./rpc { Refusal, Request }
+import ./rpc { Id, Refusal, Request }
 
 const max_line_size = 1 << 20
+const idle_timeout = 10m
 
 pub const options: listener.Options = listener.Options {
-  idle_timeout: 10m,
+  idle_timeout,
   read_timeout: 60s,
   shutdown_timeout: 4s,
   files_per_connection: 0,
-  memory_per_connection: 4 * max_line_size,
-  limits: tasks.Limits { cpu: :per_slice(10s), memory: 64 * max_line_size },
+  // This is about what one scenario needs at all of the quotas.
+  memory_per_connection: 64 << 20,
+  limits: tasks.Limits {
+    cpu: :per_slice(10s),
+    memory: 64 * max_line_size + calls.max_calls * jobs.limits.memory,
+  },
 }
 
 type Session { neighborhood: Frozen<Neighborhood>? = none }
 
+// However the conversation ends, its jobs are canceled with it.
 pub fn handle_connection(edit connection: listener.Connection) {
-  var session = Session {}
+  with Calls = calls.new() {
+    tasks.cancel_when(() => converse(edit connection), jobs.run_all)
+  }
+}
+
+fn converse(edit connection: listener.Connection) {
+  var session = Session {}, last_input = Clock.monotonic()
   loop {
-    connection.mark_idle()  // A shutdown doesn't wait for a connection that is between requests.
-    line = connection.read_line(max_line_size)
+    send_output(edit connection)
+    if calls.is_idle() {
+      connection.mark_idle()  // A shutdown doesn't wait for a connection that has no calls.
+
+      // The listener counts from the last input, but time spent waiting for a call isn't idle.
+      connection.idle_timeout = Clock.monotonic() - last_input + idle_timeout
+    } else {
+      connection.idle_timeout = forever
+    }
+
+    input = connection.read_line_or(max_line_size, calls.changed(), calls.has_output) catch e {
+      if e is :closed | :draining { send_last_answers(edit connection) }
+      fail e
+    }
+
+    line = input else continue
+    last_input = Clock.monotonic()
     if line.trim().is_empty() { continue }
 
     request = rpc.parse(line) catch bad {
-      connection.send(rpc.error_line(bad.id, bad.refusal))
+      send(edit connection, rpc.error_line(bad.id, bad.refusal))
 
       // This client may be speaking some other protocol.
       if bad.refusal.problem is :not_json { return }
       continue
     }
 
-    result = session.obey(request) catch refusal {
-      if request.id is some(id) { connection.send(rpc.error_line(id, refusal)) }
-      continue
-    }
-
-    if request.id is some(id) { connection.send(rpc.result_line(id, result)) }
+    if session.answer(request) is some(answer) { send(edit connection, answer) }
   }
 }
 
-fn Session.obey(edit self, request: Request) -> RawJson {
-  {
-    match request.method {
-      "load" => @load(request.read_params<Description>())
-      else => fail Refusal { problem: :no_such_method, message: "there's no such method" }
-    }
-  } catch Mistake(mistake) {
-    fail Refusal { problem: :invalid_params, message: mistake.message }
+// A client may be writing a large request just as it's being sent notices.
+fn send(edit connection: listener.Connection, text: Str) {
+  connection.send_while_reading(text, 2 * max_line_size)
+}
+
+fn send_output(edit connection: listener.Connection) {
+  if calls.has_output() {
+    send(edit connection, calls.take_output().map(line => line.value[..]).join(""))
   }
+}
+
+// A client may close its sending side and wait for its answers. If it has really gone, a write
+// fails.
+fn send_last_answers(edit connection: listener.Connection) {
+  while not calls.is_idle() {
+    if not calls.changed().wait_until(forever, calls.has_output) { fail listener.EndReason.aborted }
+    send_output(edit connection)
+  }
+
+  connection.mark_idle()
+}
+
+// Returns none for a notification, or for a call that a job will answer later.
+fn Session.answer(edit self, request: Request) -> Text? {
+  result = @obey(request) catch e {
+    refusal = match e {
+      Refusal(refusal) => refusal
+      Mistake(mistake) => Refusal { problem: :invalid_params, message: mistake.message }
+    }
+
+    return rpc.error_line(try request.id, refusal)
+  }
+
+  rpc.result_line(try request.id, try result)
+}
+
+fn Session.obey(edit self, request: Request) -> RawJson? {
+  if request.id is some(id) and calls.is_running(id) {
+    fail Refusal { problem: :invalid_request, message: "a running call already has this id" }
+  }
+
+  match request.method {
+    "load" => @load(request.read_params<Description>())
+    "scenario" => {
+      // Without an id, nobody could be told the result, so there's nothing to do.
+      calls.start(Job(try request.id, @loaded(), request.read_params<jobs.Params>()))
+      none
+    }
+    else => fail Refusal { problem: :no_such_method, message: "there's no such method" }
+  }
+}
+
+fn Session.loaded(self) -> Frozen<Neighborhood> {
+  @neighborhood else fail Refusal { problem: :not_loaded, message: "load a neighborhood first" }
 }
 
 fn Session.load(edit self, description: Description) -> RawJson {
