@@ -1,6 +1,6 @@
 // One connection's running calls, and what it has yet to send. Each call runs in a task of its own,
 // and only the connection's task writes to the socket, so lines are never mixed.
-import shared_state { Queue, SharedState, Table, Tx, Visitor }
+import shared_state { Queue, SharedState, Tx, Visitor }
 import tasks
 import ./jobs { Job }
 import ./rpc { Id, Refusal }
@@ -12,11 +12,13 @@ const max_backlog = 64 << 10
 
 pub shared port Calls = SharedState<Board>
 
+data Call { is_canceled: Bool = false }
+
 pub type Board {
-  // This is woken by every change.
+  // This is woken whenever a queue changes.
   changed: tasks.Notify,
   // A call is here from when it's accepted until its answer is in the outbox.
-  running: Set<Id> = Set(),
+  running: Map<Id, Call> = Map(),
   to_start: Queue<Job> = Queue(),
   outbox: Queue<Frozen<Text>> = Queue(),
   backlog: Size = 0,
@@ -51,10 +53,26 @@ pub fn start(job: Job) {
       fail Refusal { problem: :too_many_calls, message: "{max_calls} calls are already running" }
     }
 
-    board.running.add(job.id)
+    board.running[job.id] = Call {}
     board.to_start.push_back(job)
     tx.wake_all(board.changed)
   })
+}
+
+// Returns false if no such call is running. The call's job sees this before its next search.
+pub fn cancel(id: Id) -> Bool {
+  shared_state.change(Calls, (board, _) => {
+    edit call = board.running.get(id) else return false
+    call.is_canceled = true
+    true
+  })
+}
+
+pub fn is_canceled(id: Id) -> Bool {
+  shared_state.read(
+    Calls,
+    board => board.running.get(id)?.is_canceled else panic("a job outlived its call"),
+  )
 }
 
 pub fn next_job() -> tasks.Next<Job> {

@@ -46,7 +46,7 @@ fn Job.answer(self) -> Text {
 fn Job.result(self) -> RawJson { json.encode_raw(Report(@run_drill())) }
 
 fn Job.run_drill(self) -> Drill {
-  drill.run(@scenario, @time_limit, progress => @announce(progress), () => interruption())
+  drill.run(@scenario, @time_limit, progress => @announce(progress), () => @interruption())
 }
 
 fn Job.announce(self, progress: Progress) {
@@ -61,7 +61,7 @@ fn Job.announce(self, progress: Progress) {
 }
 
 // Lets the core's other tasks run, and returns the reason to stop, if there is one.
-fn interruption() -> StopReason? {
-  if not tasks.yield_now() { return :canceled }
+fn Job.interruption(self) -> StopReason? {
+  if not tasks.yield_now() or calls.is_canceled(@id) { return :canceled }
   if listener.is_draining() { :shutting_down } else { none }
 }

@@ -2,7 +2,7 @@
 // race can be repeated.
 import json
 import tasks
-import server/scenarios { checkpoint, send_sigterm, wait, write_bytes, write_bytes_until }
+import server/scenarios { checkpoint, close, send_sigterm, wait, write_bytes, write_bytes_until }
 import ./neighborhood { Description }
 import ./samples { describe, hillside }
 
@@ -61,6 +61,14 @@ fn answer_to(id: Int, lines: Str) -> Text {
 
 // This takes 1,400 minutes, which is enough notices to fill the socket and hold a call partway.
 fn slow_drill() -> Description { describe([("a", 3)], [("s", 9)], [("a", "s", 1_400, 3)]) }
+
+// Starts calls on the slow drill, and returns the first of their lines without reading the rest.
+fn start_slow_calls(connection: Str, requests: Str) -> Text {
+  _ = send(connection, call(0, "load", json.encode(slow_drill())))
+  first = write_bytes(connection, requests, 0s).bytes().utf8_lossy()
+  wait(1s)
+  first
+}
 
 fn finished(minutes: Int, sheltered: Int, stranded: Int) -> Text {
   `{"status":"finished",`
@@ -168,5 +176,46 @@ test "a connection is closed ten minutes after its last answer" with scenarios {
     expect not write_bytes("a", "", 1s).is_closed()
     wait(2m)
     expect write_bytes("a", "", 1s).is_closed()
+  })
+}
+
+test "a cancel stops its own call partway, and no other" with scenarios {
+  with_server(() => {
+    var a = start_slow_calls("a", call(1, "scenario", `{}`) + call(2, "scenario", `{}`))
+    var b = start_slow_calls("b", call(1, "scenario", `{}`))
+    a += send_until_answered("a", call(3, "cancel", `{"id":1}`), 3)
+    b += send_until_answered("b", "", 1)
+    expect answer_to(3, a) + "\n" == result(3, `{"was_running":true}`)
+    expect values(answer_to(1, a), "result.outcome.reason") == [`"canceled"`]
+    expect values(answer_to(2, a), "result.outcome") == [finished(1_400, 3, 0)]
+    expect values(answer_to(1, b), "result.outcome") == [finished(1_400, 3, 0)]
+
+    // A cancel that comes too late doesn't carry over to the next call with that id.
+    expect send("a", call(3, "cancel", `{"id":1}`)) == result(3, `{"was_running":false}`)
+    again = send_until_answered("a", call(1, "scenario", `{"progress_every":0}`), 1)
+    expect values(again, "result.outcome") == [finished(1_400, 3, 0)]
+  })
+}
+
+test "a client that stops reading, or leaves, holds up nobody else" with scenarios {
+  with_server(() => {
+    _ = start_slow_calls("a", call(1, "scenario", `{}`) + call(2, "scenario", `{}`))
+    if each(true, false) { close("a") }
+    load_hillside("b")
+    expect values(send("b", call(1, "scenario", `{}`)), "result.outcome") == [finished(5, 50, 0)]
+  })
+}
+
+test "a shutdown answers a running call as cut short" with scenarios {
+  with_server(() => {
+    first = start_slow_calls("a", [1, 2, 3].map(id => call(id, "scenario", `{}`)).join(""))
+    since = checkpoint()
+    (_, rest) = tasks.all(send_sigterm, () => {
+      wait(100ms)
+      send_until_answered("a", "", 3)
+    })
+
+    expect values(first + rest, "result.outcome.reason") == List.filled(3, `"shutting_down"`)
+    expect since.exit_codes() == [0]
   })
 }

@@ -1,5 +1,5 @@
 // Handles one connection: it reads requests, and sends answers and notices as they're ready.
-import json { RawJson }
+import json { Json, RawJson }
 import net
 import tasks
 import server/listener
@@ -23,6 +23,8 @@ pub const options: listener.Options = listener.Options {
     memory: 64 * max_line_size + calls.max_calls * jobs.limits.memory,
   },
 }
+
+data CancelParams is Json { id: Id }
 
 type Session { neighborhood: Frozen<Neighborhood>? = none }
 
@@ -114,6 +116,10 @@ fn Session.obey(edit self, request: Request) -> RawJson? {
       // Without an id, nobody could be told the result, so there's nothing to do.
       calls.start(Job(try request.id, @loaded(), request.read_params<jobs.Params>()))
       none
+    }
+    "cancel" => {
+      was_running = calls.cancel(request.read_params<CancelParams>().id)
+      json.object().put("was_running", was_running).finish_raw()
     }
     else => fail Refusal { problem: :no_such_method, message: "there's no such method" }
   }
