@@ -4,6 +4,16 @@ import ./neighborhood { Neighborhood }
 
 pub data Scenario { neighborhood: Frozen<Neighborhood>, closed: Set<Size> }
 
+pub fn Scenario.also_closing(self, lane: Size) -> Scenario {
+  claim every other: Size {
+    result.closed.has(other) == (other == lane or @closed.has(other))
+  }
+
+  var scenario = copy self
+  scenario.closed.add(lane)
+  scenario
+}
+
 // Places that open lanes connect. Given time, anyone in an area can walk to any of its shelters.
 pub data Area { places: List<Size> = [], people: Int = 0, room: Int = 0 }
 

@@ -1,0 +1,56 @@
+import ./drill { Finished, TimeLimit }
+import ./samples { hillside_closing }
+
+// It stops once `children` of them have run, counting the baseline.
+fn compare(
+  baseline: Scenario,
+  closures: [Size],
+  time_limit: TimeLimit = 999,
+  children: Int = 999,
+) -> Comparison {
+  var checks = 0
+  run(
+    baseline,
+    closures,
+    (scenario, _) => drill.run(scenario, time_limit, _ => {}, () => none).outcome,
+    () => {
+      checks += 1
+      checks >= children
+    },
+  )
+}
+
+fn ranked_lanes(comparison: Comparison) -> List<Text> {
+  comparison.ranking.map(entry => entry.lane)
+}
+
+test "each lane is closed by itself, and the worst comes first" {
+  comparison = compare(hillside_closing([]), [0, 1, 2])
+  expect comparison.status == :finished
+  expect comparison.baseline == :finished(Finished { minutes: 5, sheltered: 50, stranded: 0 })
+  expect comparison.ranking == [
+    RankedClosure { rank: 1, lane: "elm-park", minutes: 5, sheltered: 40, stranded: 10 },
+    RankedClosure { rank: 2, lane: "oak-school", minutes: 13, sheltered: 50, stranded: 0 },
+    RankedClosure { rank: 3, lane: "elm-oak", minutes: 9, sheltered: 50, stranded: 0 },
+  ]
+}
+
+test "the baseline's closed lanes stay closed in every child" {
+  comparison = compare(hillside_closing([2]), [0, 1])
+  expect comparison.ranking.map(entry => (entry.lane, entry.stranded))
+    == [("oak-school", 50), ("elm-oak", 30)]
+}
+
+test "a child that runs out of time is listed apart, and the comparison isn't finished" {
+  comparison = compare(hillside_closing([]), [0, 1, 2], time_limit: 9)
+  expect comparison.status == :cut_short
+  expect ranked_lanes(comparison) == ["elm-park", "elm-oak"]
+  expect comparison.cut_short.map(entry => entry.lane) == ["oak-school"]
+}
+
+test "a comparison that's stopped keeps what it has, and starts no more" {
+  comparison = compare(hillside_closing([]), [1, 2, 0], children: 2)
+  expect comparison.status == :cut_short
+  expect ranked_lanes(comparison) == ["oak-school"]
+  expect comparison.not_started == ["elm-park", "elm-oak"]
+}
