@@ -1,10 +1,12 @@
 // The calls that take time: what they ask for, and how they're run and answered.
+import format
 import json { Json, RawJson }
 import tasks
 import server/listener
 import ./calls
-import ./drill { Drill, Progress, StopReason, TimeLimit }
-import ./neighborhood { Name, Neighborhood, max_minutes }
+import ./comparison
+import ./drill { Drill, Outcome, Progress, StopReason, TimeLimit }
+import ./neighborhood { Mistake, Name, Neighborhood, max_minutes }
 import ./report { Report }
 import ./rpc { Id, Refusal }
 import ./scenario { Scenario }
@@ -18,12 +20,44 @@ pub data Params is Json {
   progress_every: TimeLimit = 1,
 }
 
-// A job keeps the neighborhood that it began with, even if the client loads another.
-pub data Job { id: Id, scenario: Scenario, time_limit: TimeLimit, progress_every: TimeLimit }
+// If `closures` is left out, every lane that's open is tried.
+pub data CompareParams is Json { closures: List<Name>?, common: format.Flat<Params> }
 
-pub fn Job.new(id: Id, neighborhood: Frozen<Neighborhood>, params: Params) -> Job {
-  scenario = Scenario { neighborhood, closed: Set.of(neighborhood.find_lanes(params.closed)) }
-  Job { id, scenario, time_limit: params.max_minutes, progress_every: params.progress_every }
+pub type Work = one_scenario | compare(closures: List<Size>)
+
+// A job keeps the neighborhood that it began with, even if the client loads another.
+pub data Job {
+  id: Id,
+  work: Work,
+  scenario: Scenario,
+  time_limit: TimeLimit,
+  progress_every: TimeLimit,
+}
+
+pub fn for_scenario(id: Id, neighborhood: Frozen<Neighborhood>, params: Params) -> Job {
+  Job {
+    id,
+    work: :one_scenario,
+    scenario: Scenario { neighborhood, closed: Set.of(neighborhood.find_lanes(params.closed)) },
+    time_limit: params.max_minutes,
+    progress_every: params.progress_every,
+  }
+}
+
+pub fn for_comparison(id: Id, neighborhood: Frozen<Neighborhood>, params: CompareParams) -> Job {
+  baseline = for_scenario(id, neighborhood, params.common.value)
+  closed = baseline.scenario.closed
+  closures = if params.closures is some(names) {
+    neighborhood.find_lanes(names)
+  } else {
+    List.filled_by(neighborhood.lanes.size, lane => Size(lane)).filter(lane => not closed.has(lane))
+  }
+
+  if closures.first_where(lane => closed.has(lane)) is some(lane) {
+    fail Mistake { message: "lane '{neighborhood.lanes[lane].name}' is already closed" }
+  }
+
+  Job { ..baseline, work: :compare(closures) }
 }
 
 // Runs the connection's jobs side by side, until the connection ends.
@@ -43,21 +77,49 @@ fn Job.answer(self) -> Text {
   }
 }
 
-fn Job.result(self) -> RawJson { json.encode_raw(Report(@run_drill())) }
-
-fn Job.run_drill(self) -> Drill {
-  drill.run(@scenario, @time_limit, progress => @announce(progress), () => @interruption())
+fn Job.result(self) -> RawJson {
+  match @work {
+    :one_scenario => json.encode_raw(Report(@run_drill(@scenario, none)))
+    :compare(closures) => json.encode_raw(
+      comparison.run(
+        @scenario,
+        closures,
+        (scenario, closure) => @run_child(scenario, closure),
+        () => @interruption() is not none,
+      )
+    )
+  }
 }
 
-fn Job.announce(self, progress: Progress) {
+// A child runs inside its parent's task and under its id, so one cancel reaches them all.
+fn Job.run_child(self, scenario: Scenario, closure: Size?) -> Outcome {
+  outcome = @run_drill(scenario, closure).outcome
+  calls.post_notice(rpc.notice_line("child", @notice(closure).put("outcome", outcome)))
+  outcome
+}
+
+fn Job.run_drill(self, scenario: Scenario, closure: Size?) -> Drill {
+  drill.run(scenario, @time_limit, progress => @announce(closure, progress), () => @interruption())
+}
+
+fn Job.announce(self, closure: Size?, progress: Progress) {
   if @progress_every == 0 or progress.minute % @progress_every != 0 { return }
-  params = json.object()
-    .put("id", @id)
+  params = @notice(closure)
     .put("minute", progress.minute)
     .put("sheltered", progress.sheltered)
     .put("remaining", progress.remaining)
     .put("stranded", progress.stranded)
   calls.post_notice(rpc.notice_line("progress", params))
+}
+
+// Every notice names its call, and a child's also names the lane that it closes.
+fn Job.notice(self, closure: Size?) -> json.Writer {
+  params = json.object().put("id", @id)
+  if closure is some(lane) {
+    params.text("lane", @scenario.neighborhood.lanes[lane].name)
+  } else {
+    params
+  }
 }
 
 // Lets the core's other tasks run, and returns the reason to stop, if there is one.

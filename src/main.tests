@@ -3,7 +3,8 @@
 import json
 import tasks
 import server/scenarios { checkpoint, close, send_sigterm, wait, write_bytes, write_bytes_until }
-import ./neighborhood { Description }
+import ./comparison { Comparison }
+import ./neighborhood { Description, LaneEntry }
 import ./samples { describe, hillside }
 
 fn with_server(scene: fn()) {
@@ -60,7 +61,9 @@ fn answer_to(id: Int, lines: Str) -> Text {
 }
 
 // This takes 1,400 minutes, which is enough notices to fill the socket and hold a call partway.
-fn slow_drill() -> Description { describe([("a", 3)], [("s", 9)], [("a", "s", 1_400, 3)]) }
+fn slow_drill() -> Description {
+  describe([("a", 3)], [("s", 9)], [("a", "s", 1_400, 3), ("s", "a", 1_400, 3)])
+}
 
 // Starts calls on the slow drill, and returns the first of their lines without reading the rest.
 fn start_slow_calls(connection: Str, requests: Str) -> Text {
@@ -217,5 +220,84 @@ test "a shutdown answers a running call as cut short" with scenarios {
 
     expect values(first + rest, "result.outcome.reason") == List.filled(3, `"shutting_down"`)
     expect since.exit_codes() == [0]
+  })
+}
+
+test "a comparison reports each child, and then ranks them" with scenarios {
+  with_server(() => {
+    load_hillside("a")
+    lines = send("a", call(1, "compare", `{"progress_every":0}`))
+    expect lines.lines()[0]
+      == `{"jsonrpc":"2.0","method":"child","params":{"id":1,"outcome":` + finished(5, 50, 0) + "}}"
+    expect values(lines, "params.lane") == [`"elm-oak"`, `"oak-school"`, `"elm-park"`]
+    expect answer_to(1, lines) + "\n" == result(
+      1,
+      [
+        `{"status":"finished","baseline":` + finished(5, 50, 0) + `,"ranking":[`,
+        `{"rank":1,"lane":"elm-park","minutes":5,"sheltered":40,"stranded":10},`,
+        `{"rank":2,"lane":"oak-school","minutes":13,"sheltered":50,"stranded":0},`,
+        `{"rank":3,"lane":"elm-oak","minutes":9,"sheltered":50,"stranded":0}],`,
+        `"cut_short":[],"not_started":[]}`,
+      ].join(""),
+    )
+  })
+}
+
+test "a comparison tries the lanes that it's given, or else the open ones" with scenarios {
+  with_server(() => {
+    load_hillside("a")
+    chosen = send("a", call(1, "compare", `{"closures":["elm-oak"],"progress_every":9}`))
+    expect values(chosen, "params.minute") == ["0", "0", "9"]
+    expect values(chosen, "params.lane") == List.filled(3, `"elm-oak"`)
+
+    open = send("a", call(1, "compare", `{"closed":["elm-oak"],"progress_every":0}`))
+    expect values(open, "params.lane") == [`"oak-school"`, `"elm-park"`]
+    expect send("a", call(1, "compare", `{"closed":["elm-oak"],"closures":["elm-oak"]}`))
+      == refusal(1, -32602, "lane 'elm-oak' is already closed")
+    expect values(send("a", call(1, "compare", `{"closure":[]}`)), "error.code") == ["-32602"]
+  })
+}
+
+test "canceling a comparison stops its running child, and starts no other" with scenarios {
+  with_server(() => {
+    var lines = start_slow_calls("a", call(1, "compare", `{}`) + call(2, "compare", `{}`))
+    lines += send_until_answered(
+      "a",
+      `{"jsonrpc":"2.0","method":"cancel","params":{"id":1}}` + "\n",
+      2,
+    )
+    canceled = answer_to(1, lines)
+    expect values(canceled, "result.status") == [`"cut_short"`]
+    expect values(canceled, "result.baseline.reason") == [`"canceled"`]
+    expect values(canceled, "result.ranking") == ["[]"]
+    expect values(canceled, "result.not_started") == [`["a-s","s-a"]`]
+    expect values(answer_to(2, lines), "result.status") == [`"finished"`]
+    expect send("a", "") == ""
+  })
+}
+
+test "a comparison that's canceled late ranks only the children that finished" with scenarios {
+  with_server(() => {
+    // Each child sends about 25 KB, so a few of the twenty have finished when the socket fills.
+    lanes = List.filled_by(20, i => LaneEntry {
+      name: "l{i}",
+      from: "a",
+      to: "s",
+      minutes: 200,
+      capacity: 3,
+    })
+
+    _ = send("a", call(0, "load", json.encode(Description { ..slow_drill(), lanes })))
+    var lines = write_bytes("a", call(1, "compare", `{}`), 0s).bytes().utf8_lossy()
+    wait(1s)
+    lines += send_until_answered("a", call(2, "cancel", `{"id":1}`), 2)
+
+    answer = json.parse(answer_to(1, lines)).at("result").decode<Comparison>()
+    whole = lines.lines().filter(line => values(line, "params.outcome.status") == [`"finished"`])
+    expect answer.status == :cut_short and answer.ranking.size > 0
+    expect answer.ranking.map(entry => json.quote(entry.lane))
+      == values(whole.join("\n"), "params.lane")
+    expect answer.cut_short.map(entry => entry.lane) == ["l{answer.ranking.size}"]
+    expect answer.not_started.size == 19 - answer.ranking.size
   })
 }

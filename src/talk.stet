@@ -4,7 +4,7 @@ import net
 import tasks
 import server/listener
 import ./calls { Calls }
-import ./jobs { Job }
+import ./jobs
 import ./neighborhood { Description, Mistake, Neighborhood }
 import ./rpc { Id, Refusal, Request }
 
@@ -114,7 +114,13 @@ fn Session.obey(edit self, request: Request) -> RawJson? {
     "load" => @load(request.read_params<Description>())
     "scenario" => {
       // Without an id, nobody could be told the result, so there's nothing to do.
-      calls.start(Job(try request.id, @loaded(), request.read_params<jobs.Params>()))
+      calls.start(jobs.for_scenario(try request.id, @loaded(), request.read_params<jobs.Params>()))
+      none
+    }
+    "compare" => {
+      calls.start(
+        jobs.for_comparison(try request.id, @loaded(), request.read_params<jobs.CompareParams>())
+      )
       none
     }
     "cancel" => {
