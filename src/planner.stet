@@ -4,20 +4,14 @@
 // minute later, or down a lane. Each search goes backward from the shelters that have room, until
 // it meets someone who has no route yet. On the way it may undo steps that others had been given,
 // so an early choice never costs anyone their place or makes the drill longer.
+//
+// The search is A*, and a step costs the minutes that it spans, even if it's an undone one. Waiting
+// at home is free, so people don't crowd in front of a narrow lane.
 import graph
 import ./neighborhood { Capacity, WalkingTime, max_blocks, max_minutes, max_shelters }
 import ./scenario { Scenario }
 
 const max_nodes = (max_blocks + max_shelters) * (max_minutes + 1)
-
-// A search takes the cheapest path, by these costs for each new minute. Waiting at home is free, so
-// people don't crowd in front of a narrow lane.
-//
-// Walking has to cost more than twice as much as waiting. Then nobody is sent into a lane against
-// others, since it's cheaper for both parties to wait and take over each other's routes. That's why
-// the two directions can be counted apart here, although they share the lane's capacity.
-const waiting_cost = 1
-const walking_cost = 3
 
 // One direction of an open lane. Ways come in pairs, so the opposite of way n is `n ^ 1`.
 pub data Way { lane: Size, from: Size, to: Size, minutes: WalkingTime, capacity: Capacity }
@@ -49,6 +43,8 @@ pub type Planner {
   earliest: List<Size>,
   // The cut of the latest minute that was too short for everyone.
   pub readonly cut: Cut? = none,
+  // For each place, the walking time from the nearest unrouted person, which steers the search.
+  distances: List<u32> = [],
   search: graph.Search = graph.Search.new(max_nodes),
 }
 
@@ -68,7 +64,7 @@ pub fn Planner.new(scenario: Scenario) -> Planner {
     if place.room > 0 { shelters.push(number) }
   }
 
-  Planner {
+  var planner = Planner {
     scenario,
     entering: [List.filled(ways.size, u16(0))],
     ways,
@@ -79,6 +75,20 @@ pub fn Planner.new(scenario: Scenario) -> Planner {
     staying: [List.filled(places.size, u32(0))],
     earliest: List.filled(places.size, Size(0)),
   }
+
+  planner.measure_distances()
+  planner
+}
+
+fn Planner.measure_distances(edit self) {
+  count = @ways_from.size
+  network = graph.Network.from_edges(count, @ways.map(way => (Int(way.from), Int(way.to))))
+    else panic("a lane leads out of the neighborhood")
+  homes = List.filled_by(count, place => place).filter(place => @unrouted[place] > 0)
+  paths = network.shortest_paths(homes, @ways.map(way => u32(way.minutes)))
+
+  // In an area with nobody left to route, there's nothing to steer toward.
+  @distances = List.filled_by(count, place => u32(paths.cost(place) else 0))
 }
 
 pub fn Planner.is_done(self) -> Bool { @sheltered == @goal }
@@ -127,8 +137,11 @@ fn Planner.node_at(self, number: Size) -> Node {
 // Returns a path that leads back from one of the shelters to a block with unrouted people. If
 // there's none, later searches skip every node that this one tried.
 fn Planner.search_back_from(edit self, shelters: [Size]) -> graph.ShortestPath? {
-  starts =
-    shelters.map(place => graph.Step { to: @number_of(Node { place, minute: @minute }), cost: 0 })
+  starts = shelters.map(place => graph.Step {
+    to: @number_of(Node { place, minute: @minute }),
+    cost: 0,
+    heuristic: @distances[place],
+  })
 
   // allow(slow-guard): it visits each start once, as the search itself does.
   @search.start(starts)
@@ -150,25 +163,40 @@ fn Planner.search_back_from(edit self, shelters: [Size]) -> graph.ShortestPath? 
 // Someone can be here by having waited or walked, or by not taking a wait or a walk from here.
 fn Planner.step_back_from(edit self, node: Node) {
   Node { place, minute } = node
-  @consider(place, minute - 1, cost: waiting_cost)
-  if minute < @minute and @staying[minute][place] > 0 { @consider(place, minute + 1) }
+  @consider(place, minute - 1, cost: 1)
+  if minute < @minute and @staying[minute][place] > 0 { @consider(place, minute + 1, cost: 1) }
 
   for i in 0..@ways_from[place].size {
     outward = @ways_from[place][i]
     inward = outward ^ 1
-    Way { to: neighbor, minutes, capacity, .. } = @ways[outward]
-    if minute >= minutes and @entering[minute - minutes][inward] < capacity {
-      @consider(neighbor, minute - minutes, way: inward, cost: walking_cost * minutes)
+    Way { to: neighbor, minutes, .. } = @ways[outward]
+    if minute - minutes >= @earliest[neighbor] and @can_enter(inward, minute - minutes) {
+      @consider(neighbor, minute - minutes, cost: minutes, way: inward)
     }
 
-    if @entering[minute][outward] > 0 { @consider(neighbor, minute + minutes, way: outward) }
+    if @entering[minute][outward] > 0 {
+      @consider(neighbor, minute + minutes, cost: minutes, way: outward)
+    }
   }
 }
 
-inline fn Planner.consider(edit self, place: Size, minute: Int, way: Size = 0, cost: Size = 0) {
+// Nobody is sent into a lane against others, so each direction in turn has its whole capacity. That
+// costs no time, because both parties can wait instead, and take over each other's routes.
+fn Planner.can_enter(self, way: Size, start: Size) -> Bool {
+  Way { minutes, capacity, .. } = @ways[way]
+  overlapping = @entering[max(start - minutes + 1, 0)..start + minutes]
+  @entering[start][way] < capacity and overlapping.all(entering => entering[way ^ 1] == 0)
+}
+
+inline fn Planner.consider(edit self, place: Size, minute: Int, cost: Size, way: Size = 0) {
   if minute < @earliest[place] { return }
   to = @number_of(Node { place, minute })
-  _ = @search.relax(graph.Step { to, cost: u32(cost), edge: u32(way) })
+  _ = @search.relax(graph.Step {
+    to,
+    cost: u32(cost),
+    edge: u32(way),
+    heuristic: @distances[place],
+  })
 }
 
 // What a step of a path changes. An undone step frees people who had been given it.
@@ -203,6 +231,7 @@ fn Planner.send_along(edit self, path: graph.ShortestPath) {
   for move in moves { @make(move, people) }
   @staying[@minute][shelter] += u32(people)
   @sheltered += people
+  if @unrouted[home.place] == 0 { @measure_distances() }
 }
 
 fn Planner.limit_of(self, move: Move) -> Int? {
