@@ -21,16 +21,21 @@ pub data UnrankedClosure { lane: Text, outcome: Outcome }
 // `run_child` is given a scenario and the lane that it adds to the closed ones, which is none for
 // the baseline. Children run one at a time, so a comparison needs only one scenario's memory, and
 // one that's stopped early has as many whole results as it could.
-pub fn run(
+pub fn run<E>(
   baseline: Scenario,
   closures: [Size],
-  run_child: fn(Scenario, Size?) -> Outcome,
+  run_child: fn(Scenario, Size?) -> Outcome fails E,
   should_stop: fn() -> Bool,
-) -> Comparison {
+) -> Comparison fails E {
   // A comparison is only finished if all of its children are.
-  claim (result.status is :finished)
-    == (result.baseline is :finished(_) and result.ranking.size == closures.size)
-  claim result.ranking.size + result.cut_short.size + result.not_started.size == closures.size
+  claim if succeeds {
+    (result.status is :finished)
+      == (result.baseline is :finished(_) and result.ranking.size == closures.size)
+  }
+
+  claim if succeeds {
+    result.ranking.size + result.cut_short.size + result.not_started.size == closures.size
+  }
 
   baseline_outcome = run_child(baseline, none)
   var trials = List<Trial>()

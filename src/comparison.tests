@@ -12,7 +12,7 @@ fn compare(
   run(
     baseline,
     closures,
-    (scenario, _) => drill.run(scenario, time_limit, _ => {}, () => none).outcome,
+    (scenario, _) => drill.route(scenario, time_limit, _ => {}, () => none).conclude().outcome,
     () => {
       checks += 1
       checks >= children

@@ -29,30 +29,39 @@ pub data Progress { minute: Size, sheltered: Size, remaining: Size, stranded: Si
 
 pub data Drill { outcome: Outcome, plan: Plan, bottlenecks: Bottlenecks? }
 
+// A drill whose routing has ended, but which has yet to be checked and counted.
+pub type Routed { pub readonly scenario: Scenario, planner: Planner, stop_reason: StopReason? }
+
 // `announce` is called as each minute is settled. `interruption` is asked before each search, which
 // is often enough for it to let other tasks run too.
-pub fn run(
+pub fn route(
   scenario: Scenario,
   time_limit: TimeLimit,
   announce: fn(Progress),
   interruption: fn() -> StopReason?,
-) -> Drill {
-  // A drill is finished exactly when its plan shelters everyone who isn't stranded.
-  claim (result.outcome is :finished(_)) == result.plan.leaves_nobody_out()
-  claim identical(result.plan.scenario, scenario)
+) -> Routed {
+  claim identical(result.scenario, scenario)
 
   var planner = Planner(scenario)
   stop_reason = route_minute_by_minute(edit planner, time_limit, announce, interruption)
-  plan = Plan(scenario, grouping.groups_of(planner))
-  Census { sheltered, waiting, stranded, .. } = plan.census(planner.minute)
+  Routed { scenario, planner, stop_reason }
+}
+
+pub fn Routed.conclude(self) -> Drill {
+  // A drill is finished exactly when its plan shelters everyone who isn't stranded.
+  claim (result.outcome is :finished(_)) == result.plan.leaves_nobody_out()
+  claim identical(result.plan.scenario, @scenario)
+
+  plan = Plan(@scenario, grouping.groups_of(@planner))
+  Census { sheltered, waiting, stranded, .. } = plan.census(@planner.minute)
   outcome: Outcome = if plan.finishing_minute() is some(minutes) {
     :finished(Finished { minutes, sheltered, stranded })
   } else {
-    reason = stop_reason else panic("the planner was done, but its plan leaves people out")
-    :cut_short(CutShort { reason, minutes_planned: planner.minute, sheltered, waiting, stranded })
+    reason = @stop_reason else panic("the planner was done, but its plan leaves people out")
+    :cut_short(CutShort { reason, minutes_planned: @planner.minute, sheltered, waiting, stranded })
   }
 
-  Drill { outcome, plan, bottlenecks: bottlenecks.find(planner) }
+  Drill { outcome, plan, bottlenecks: bottlenecks.find(@planner) }
 }
 
 // Returns none if everyone who can be sheltered has a route.

@@ -1,12 +1,12 @@
 import ./samples { hillside_closing, random_scenario }
 
 fn outcome_within(time_limit: TimeLimit) -> Outcome {
-  run(hillside_closing([2]), time_limit, _ => {}, () => none).outcome
+  route(hillside_closing([2]), time_limit, _ => {}, () => none).conclude().outcome
 }
 
 test "each minute is announced, up to the one in which the last person arrives" {
   var heard = List<(Int, Int, Int, Int)>()
-  _ = run(
+  _ = route(
     hillside_closing([2]),
     max_minutes,
     now => heard.push((now.minute, now.sheltered, now.remaining, now.stranded)),
@@ -30,14 +30,14 @@ test "a time limit cuts a drill short, unless it's just enough" {
 }
 
 test "a drill with nobody to shelter is finished at once, even if it's canceled" {
-  expect run(hillside_closing([1, 2]), 0, _ => {}, () => :canceled).outcome
+  expect route(hillside_closing([1, 2]), 0, _ => {}, () => :canceled).conclude().outcome
     == :finished(Finished { minutes: 0, sheltered: 0, stranded: 50 })
 }
 
 test "wherever it's interrupted, a drill is whole or says that it isn't" (seed: u32, patience: u8) {
   scenario = random_scenario(seed)
   var asked = 0
-  drill = run(
+  routed = route(
     scenario,
     max_minutes,
     _ => {},
@@ -47,8 +47,10 @@ test "wherever it's interrupted, a drill is whole or says that it isn't" (seed: 
     },
   )
 
+  drill = routed.conclude()
   match drill.outcome {
-    :finished(_) => expect drill.outcome == run(scenario, max_minutes, _ => {}, () => none).outcome
+    :finished(_) =>
+      expect drill.outcome == route(scenario, max_minutes, _ => {}, () => none).conclude().outcome
     :cut_short(part) => {
       expect part.reason == :canceled and part.waiting > 0 and asked == Int(patience) + 1
       expect part.sheltered + part.waiting + part.stranded == scenario.neighborhood.population()

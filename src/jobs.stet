@@ -1,11 +1,12 @@
 // The calls that take time: what they ask for, and how they're run and answered.
+import cores
 import format
 import json { Json, RawJson }
 import tasks
 import server/listener
 import ./calls
 import ./comparison
-import ./drill { Drill, Outcome, Progress, StopReason, TimeLimit }
+import ./drill { Outcome, Progress, Routed, StopReason, TimeLimit }
 import ./neighborhood { Mistake, Name, Neighborhood, max_minutes }
 import ./report { Report }
 import ./rpc { Id, Refusal }
@@ -60,26 +61,33 @@ pub fn for_comparison(id: Id, neighborhood: Frozen<Neighborhood>, params: Compar
   Job { ..baseline, work: :compare(closures) }
 }
 
-// Runs the connection's jobs side by side, until the connection ends.
+// Runs the connection's jobs side by side until it ends. `calls.start` limits their number.
 pub fn run_all() {
   tasks.workers(
-    max_tasks: calls.max_calls,
+    max_tasks: tasks.unlimited,
     calls.next_job,
     job => calls.finish(job.id, job.answer()),
   )
 }
 
+// The job's connection is ending.
+data Abandoned {}
+
 // A job that panics or reaches a limit is still answered, and the others carry on.
 fn Job.answer(self) -> Text {
-  tasks.isolated(limits, () => rpc.result_line(@id, @result())) catch stop {
-    Log.line("a call was stopped: {stop}")
-    rpc.error_line(@id, Refusal { problem: :stopped, message: "the call was stopped: {stop}" })
+  tasks.isolated(limits, () => rpc.result_line(@id, @result())) catch e {
+    message = match e {
+      Abandoned(_) => "the connection is ending"
+      tasks.StopReport(stop) => "the call was stopped: {stop}"
+    }
+
+    rpc.error_line(@id, Refusal { problem: :stopped, message })
   }
 }
 
 fn Job.result(self) -> RawJson {
   match @work {
-    :one_scenario => json.encode_raw(Report(@run_drill(@scenario, none)))
+    :one_scenario => @report()
     :compare(closures) => json.encode_raw(
       comparison.run(
         @scenario,
@@ -91,15 +99,27 @@ fn Job.result(self) -> RawJson {
   }
 }
 
+// Writing out a large plan can take seconds, so a helper thread does that.
+fn Job.report(self) -> RawJson {
+  routed = @route(@scenario, none)
+  cores.compute(() => json.encode_raw(Report(routed.conclude()))) else fail Abandoned {}
+}
+
 // A child runs inside its parent's task and under its id, so one cancel reaches them all.
 fn Job.run_child(self, scenario: Scenario, closure: Size?) -> Outcome {
-  outcome = @run_drill(scenario, closure).outcome
+  routed = @route(scenario, closure)
+  outcome = cores.compute(() => routed.conclude().outcome) else fail Abandoned {}
   calls.post_notice(rpc.notice_line("child", @notice(closure).put("outcome", outcome)))
   outcome
 }
 
-fn Job.run_drill(self, scenario: Scenario, closure: Size?) -> Drill {
-  drill.run(scenario, @time_limit, progress => @announce(closure, progress), () => @interruption())
+fn Job.route(self, scenario: Scenario, closure: Size?) -> Routed {
+  drill.route(
+    scenario,
+    @time_limit,
+    progress => @announce(closure, progress),
+    () => @interruption(),
+  )
 }
 
 fn Job.announce(self, closure: Size?, progress: Progress) {

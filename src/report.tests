@@ -2,7 +2,7 @@ import ./drill { TimeLimit }
 import ./samples { hillside_closing, random_scenario }
 
 fn report_on(scenario: Scenario, time_limit: TimeLimit = 999) -> Report {
-  Report(drill.run(scenario, time_limit, _ => {}, () => none))
+  Report(drill.route(scenario, time_limit, _ => {}, () => none).conclude())
 }
 
 test "a report names the routes, the bottleneck and who is left" {
