@@ -44,6 +44,8 @@ pub fn rank(trials: [Trial]) -> Ranking {
 
   ranked.sort_by(entry => entry.rank)
   prove every entry in ranked { entry.rank == 1 + count_worse(trials, entry.finished) }
+
+  // A rank counts the worse trials, and a worse trial has strictly fewer of those.
   prove every a in ranked, b in ranked {
     (a.rank < b.rank) == is_worse(a.finished, b.finished)
   } by {
