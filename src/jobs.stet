@@ -36,6 +36,14 @@ pub data Job {
 }
 
 pub fn for_scenario(id: Id, neighborhood: Frozen<Neighborhood>, params: Params) -> Job {
+  // The closed lanes are the ones that the client named, and no others.
+  claim if succeeds {
+    identical(result.scenario.neighborhood, neighborhood)
+      and every number, lane in neighborhood.lanes {
+        result.scenario.closed.has(number) == params.closed.any(name => name == lane.name)
+      }
+  }
+
   Job {
     id,
     work: :one_scenario,
@@ -46,6 +54,23 @@ pub fn for_scenario(id: Id, neighborhood: Frozen<Neighborhood>, params: Params) 
 }
 
 pub fn for_comparison(id: Id, neighborhood: Frozen<Neighborhood>, params: CompareParams) -> Job {
+  // The baseline is the scenario with the same parameters.
+  claim if succeeds {
+    identical(result.scenario, for_scenario(id, neighborhood, params.common.value).scenario)
+  }
+
+  // It tries the lanes that the client named, or else the open ones.
+  claim if succeeds {
+    result.work is :compare(closures) and every number, lane in neighborhood.lanes {
+      closures.has(number)
+        == if params.closures is some(names) {
+          names.any(name => name == lane.name)
+        } else {
+          not result.scenario.closed.has(number)
+        }
+    }
+  }
+
   baseline = for_scenario(id, neighborhood, params.common.value)
   closed = baseline.scenario.closed
   closures = if params.closures is some(names) {

@@ -42,11 +42,24 @@ pub type Neighborhood {
   pub readonly lanes: List<Lane>,
   lane_numbers: Map<Text, Size>,
 }
+  claim every lane in @lanes { lane.from < @places.size and lane.to < @places.size }
+  claim is_numbering(@lane_numbers, @lanes.map(lane => lane.name))
+
+// Each name leads to its own position, so no two are the same.
+spec fn is_numbering(numbers: Map<Text, Size>, names: [Text]) -> Bool {
+  (every number, name in names { numbers.get(name) is some(found) and found == number })
+    and (every name, number in numbers { number < names.size and names[number] == name })
+}
 
 // Something that a client got wrong, in words for that client.
 pub data Mistake { message: Text }
 
 pub fn Neighborhood.new(description: Description) -> Neighborhood {
+  // Plans are checked against the result, so it has to hold just what was described.
+  claim if succeeds {
+    has_places_of(result, description) and has_lanes_of(result, description)
+  }
+
   check_quota("people", description.blocks.sum(block => block.people), max_people)
   check_quota("blocks", description.blocks.size, max_blocks)
   check_quota("shelters", description.shelters.size, max_shelters)
@@ -69,6 +82,30 @@ pub fn Neighborhood.new(description: Description) -> Neighborhood {
   Neighborhood { places, lanes, lane_numbers }
 }
 
+spec fn has_places_of(neighborhood: Neighborhood, description: Description) -> Bool {
+  places = neighborhood.places
+  first_shelter = description.blocks.size
+  places.size == first_shelter + description.shelters.size
+    and (every i, block in description.blocks {
+      places[i].name == block.name and places[i].people == block.people and places[i].room == 0
+    })
+    and (every i, shelter in description.shelters {
+      place = places[first_shelter + i]
+      place.name == shelter.name and place.people == 0 and place.room == shelter.size
+    })
+}
+
+spec fn has_lanes_of(neighborhood: Neighborhood, description: Description) -> Bool {
+  neighborhood.lanes.size == description.lanes.size and every i, entry in description.lanes {
+    lane = neighborhood.lanes[i]
+    lane.name == entry.name
+      and neighborhood.places[lane.from].name == entry.from
+      and neighborhood.places[lane.to].name == entry.to
+      and lane.minutes == entry.minutes
+      and lane.capacity == entry.capacity
+  }
+}
+
 fn check_quota(things: Str, count: Int, quota: Int) {
   if count > quota {
     fail Mistake { message: "there can be at most {quota} {things}" }
@@ -76,8 +113,12 @@ fn check_quota(things: Str, count: Int, quota: Int) {
 }
 
 fn number_names(things: Str, names: [Text]) -> Map<Text, Size> {
+  claim if succeeds { is_numbering(result, names) }
+
   var numbers = Map<Text, Size>()
   for number, name in names {
+    invariant is_numbering(numbers, names[..number])
+
     if numbers.has(name) { fail Mistake { message: "two {things} are named '{name}'" } }
     numbers[name] = number
   }
@@ -103,8 +144,16 @@ pub fn Neighborhood.room(self) -> Int { @places.sum(place => place.room) }
 
 // Returns the numbers of the named lanes, in the same order.
 pub fn Neighborhood.find_lanes(self, names: [Name]) -> List<Size> {
+  claim if succeeds {
+    every number, lane in @lanes { result.has(number) == names.any(name => name == lane.name) }
+  }
+
   var found = Set<Size>()
-  for name in names {
+  for i, name in names {
+    invariant every number, lane in @lanes {
+      found.has(number) == names[..i].any(earlier => earlier == lane.name)
+    }
+
     lane = @lane_numbers.get(name) else fail no_such("lane", name)
     if not found.add(lane) { fail Mistake { message: "lane '{name}' is listed twice" } }
   }
