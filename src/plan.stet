@@ -1,7 +1,8 @@
 // A plan that has passed the safety check, and where it has everyone in each minute.
 import json { Json }
+import ./ceiling { headcount, no_plan_shelters_more, population }
 import ./safety { Group }
-import ./scenario { Scenario }
+import ./scenario { Scenario, strands }
 
 // Anyone who isn't in a group stays at home. A plan that was cut short leaves more people there
 // than are stranded.
@@ -13,11 +14,8 @@ pub type Plan {
   unplanned: Size,
 }
   claim safety.obeys_every_rule(@scenario, @groups)
-  claim @groups.sum(group => group.people) + @stranded + @unplanned == population(@scenario)
-
-spec fn population(scenario: Scenario) -> Int {
-  scenario.neighborhood.places.sum(place => place.people)
-}
+  claim headcount(@groups) + @stranded + @unplanned == population(@scenario)
+  claim strands(@scenario, @stranded)
 
 // Only a bug in the planner can cause the panic, and then no plan is better than a wrong one.
 pub fn Plan.new(take scenario: Scenario, take groups: List<Group>) -> Plan {
@@ -72,7 +70,7 @@ spec fn arrived_by(groups: [Group], minute: Size) -> Int {
 }
 
 pub spec fn Plan.leaves_nobody_out(self) -> Bool {
-  @groups.sum(group => group.people) + @stranded == population(@scenario)
+  headcount(@groups) + @stranded == population(@scenario)
 }
 
 // The minute in which the last person arrives, or none if the plan leaves out anyone who isn't
@@ -83,6 +81,10 @@ pub fn Plan.finishing_minute(self) -> Size? {
     arrived_by(@groups, minute) + @stranded == population(@scenario)
   }
 
+  // Nobody is left at home who could have been sheltered.
+  claim if result is not none { no_plan_shelters_more(@scenario, headcount(@groups)) }
+
+  proof ceiling.every_plan_leaves_the_stranded(@scenario, @stranded)
   if @unplanned > 0 { return none }
   @groups.map(group => group.arrival()).max() else 0
 }

@@ -40,11 +40,11 @@ spec fn entering_by(legs: [Leg], people: Size, lane: Size, minute: Size) -> Int 
   legs.sum(leg => if leg.lane == lane and leg.start == minute { people } else { 0 })
 }
 
-spec fn arriving(groups: [Group], place: Int) -> Int {
+pub spec fn arriving(groups: [Group], place: Int) -> Int {
   groups.sum(group => if group.shelter() == place { group.people } else { 0 })
 }
 
-spec fn leaving(groups: [Group], place: Int) -> Int {
+pub spec fn leaving(groups: [Group], place: Int) -> Int {
   groups.sum(group => if group.home() == place { group.people } else { 0 })
 }
 
