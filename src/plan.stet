@@ -50,11 +50,15 @@ pub fn Plan.census(self, minute: Size) -> Census {
   // Nobody counts as sheltered before arriving, and everybody does afterward.
   claim result.sheltered == arrived_by(@groups, minute)
 
+  // Those who are in a lane are walking, and so anyone else who has yet to arrive is waiting.
+  claim result.walking == in_lanes(@groups, minute)
+
   var census = Census { minute, waiting: @unplanned, walking: 0, sheltered: 0, stranded: @stranded }
   for i, group in @groups {
     invariant census.waiting + census.walking + census.sheltered
       == @unplanned + @groups[..i].sum(counted => counted.people)
 
+    proof legs_are_in_order(@scenario, group)
     match activity(group, minute) {
       :waiting => census.waiting += group.people
       :walking => census.walking += group.people
@@ -67,6 +71,27 @@ pub fn Plan.census(self, minute: Size) -> Census {
 
 spec fn arrived_by(groups: [Group], minute: Size) -> Int {
   groups.sum(group => if group.arrival() <= minute { group.people } else { 0 })
+}
+
+spec fn in_lanes(groups: [Group], minute: Size) -> Int {
+  groups.sum(group => if group.legs.any(leg => leg.start <= minute < leg.end) {
+    group.people
+  } else {
+    0
+  })
+}
+
+// Nobody is in a lane before setting off, or after arriving.
+proof fn legs_are_in_order(scenario: Scenario, group: Group) {
+  require safety.uses_only_open_lanes(scenario, group), safety.never_jumps(group)
+  claim every leg in group.legs {
+    group.departure() <= leg.start and leg.end <= group.arrival()
+  }
+
+  prove every i in 0..group.legs.size { group.legs[0].start <= group.legs[i].start }
+  prove every j in 0..group.legs.size {
+    every i in 0..=j { group.legs[i].end <= group.legs[j].end }
+  }
 }
 
 pub spec fn Plan.leaves_nobody_out(self) -> Bool {
