@@ -1,11 +1,13 @@
 // Runs one scenario, a minute at a time, until it finishes or something stops it.
 import json { Json }
 import ./bottlenecks { Bottlenecks }
+import ./ceiling { headcount, population }
 import ./grouping
 import ./neighborhood { max_minutes }
-import ./plan { Census, Plan }
+import ./plan { Plan, ends_in }
 import ./planner { Planner }
-import ./scenario { Scenario }
+import ./safety { Group }
+import ./scenario { Scenario, strands }
 
 pub type TimeLimit = Int where 0 <= it <= max_minutes
 pub type StopReason = out_of_time | canceled | shutting_down
@@ -27,7 +29,28 @@ pub Outcome is Json { tag = :member("status") }
 // `sheltered` is the most that any plan could shelter by this minute.
 pub data Progress { minute: Size, sheltered: Size, remaining: Size, stranded: Size }
 
-pub data Drill { outcome: Outcome, plan: Plan, bottlenecks: Bottlenecks? }
+pub type Drill {
+  pub readonly outcome: Outcome,
+  pub readonly plan: Plan,
+  pub readonly bottlenecks: Bottlenecks?,
+}
+  claim describes(@outcome, @plan.scenario, @plan.groups)
+
+// The outcome's figures are those of these groups, and count everyone once. It's finished exactly
+// when they hold everyone who isn't stranded.
+pub spec fn describes(outcome: Outcome, scenario: Scenario, groups: [Group]) -> Bool {
+  match outcome {
+    :finished(whole) => whole.sheltered == headcount(groups)
+      and strands(scenario, whole.stranded)
+      and whole.sheltered + whole.stranded == population(scenario)
+      and ends_in(groups, whole.minutes)
+    :cut_short(part) => part.sheltered == headcount(groups)
+      and strands(scenario, part.stranded)
+      and part.sheltered + part.waiting + part.stranded == population(scenario)
+      and part.waiting > 0
+      and groups.all(group => group.arrival() <= part.minutes_planned)
+  }
+}
 
 // A drill whose routing has ended, but which has yet to be checked and counted.
 pub type Routed { pub readonly scenario: Scenario, planner: Planner, stop_reason: StopReason? }
@@ -48,17 +71,24 @@ pub fn route(
 }
 
 pub fn Routed.conclude(self) -> Drill {
-  // A drill is finished exactly when its plan shelters everyone who isn't stranded.
-  claim (result.outcome is :finished(_)) == result.plan.leaves_nobody_out()
   claim identical(result.plan.scenario, @scenario)
 
   plan = Plan(@scenario, grouping.groups_of(@planner))
-  Census { sheltered, waiting, stranded, .. } = plan.census(@planner.minute)
+  if plan.last_arrival() > @planner.minute { panic("the plan takes more time than was allowed") }
+
+  sheltered = plan.sheltered()
+  stranded = plan.stranded
   outcome: Outcome = if plan.finishing_minute() is some(minutes) {
     :finished(Finished { minutes, sheltered, stranded })
   } else {
     reason = @stop_reason else panic("the planner was done, but its plan leaves people out")
-    :cut_short(CutShort { reason, minutes_planned: @planner.minute, sheltered, waiting, stranded })
+    :cut_short(CutShort {
+      reason,
+      minutes_planned: @planner.minute,
+      sheltered,
+      waiting: plan.unplanned,
+      stranded,
+    })
   }
 
   Drill { outcome, plan, bottlenecks: bottlenecks.find(@planner) }

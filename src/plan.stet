@@ -11,7 +11,7 @@ pub type Plan {
   pub readonly groups: List<Group>,
   pub readonly stranded: Size,
   // Those who could be sheltered, but aren't in a group yet.
-  unplanned: Size,
+  pub readonly unplanned: Size,
 }
   claim safety.obeys_every_rule(@scenario, @groups)
   claim headcount(@groups) + @stranded + @unplanned == population(@scenario)
@@ -19,6 +19,8 @@ pub type Plan {
 
 // Only a bug in the planner can cause the panic, and then no plan is better than a wrong one.
 pub fn Plan.new(take scenario: Scenario, take groups: List<Group>) -> Plan {
+  claim identical(result.scenario, scenario) and identical(result.groups, groups)
+
   if not safety.is_safe(scenario, groups) { panic("the planner proposed an unsafe plan") }
   stranded = scenario.stranded()
   unplanned = scenario.neighborhood.population() - stranded - groups.sum(group => group.people)
@@ -106,10 +108,26 @@ pub fn Plan.finishing_minute(self) -> Size? {
     arrived_by(@groups, minute) + @stranded == population(@scenario)
   }
 
+  claim if result is some(minute) { ends_in(@groups, minute) }
+
   // Nobody is left at home who could have been sheltered.
   claim if result is not none { no_plan_shelters_more(@scenario, headcount(@groups)) }
 
   proof ceiling.every_plan_leaves_the_stranded(@scenario, @stranded)
   if @unplanned > 0 { return none }
+  @last_arrival()
+}
+
+// The last group arrives in this minute. With no groups, it's minute 0.
+pub spec fn ends_in(groups: [Group], minute: Int) -> Bool {
+  groups.all(group => group.arrival() <= minute)
+    and if groups.is_empty() { minute == 0 } else { groups.any(group => group.arrival() == minute) }
+}
+
+pub fn Plan.last_arrival(self) -> Size {
+  claim ends_in(@groups, result)
+
   @groups.map(group => group.arrival()).max() else 0
 }
+
+pub fn Plan.sheltered(self) -> Size { @groups.sum(group => group.people) }

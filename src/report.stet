@@ -35,6 +35,15 @@ pub data NamedLane { lane: Text, from: Text, to: Text, full_minutes: Size }
 pub data NamedBottlenecks { minute: Size, lanes: List<NamedLane>, shelters: List<Text> }
 
 pub fn Report.new(drill: Drill) -> Report {
+  claim result.outcome == drill.outcome
+
+  // The timeline has the plan's count for each minute, up to the outcome's last.
+  claim every minute, census in result.timeline { census == drill.plan.census(minute) }
+  claim result.timeline.size - 1 == match drill.outcome {
+    :finished(finished) => finished.minutes
+    :cut_short(part) => part.minutes_planned
+  }
+
   plan = drill.plan
   last_minute = match drill.outcome {
     :finished(finished) => finished.minutes
