@@ -1,7 +1,7 @@
 // Runs one scenario, a minute at a time, until it finishes or something stops it.
 import json { Json }
 import ./bottlenecks { Bottlenecks }
-import ./ceiling { headcount, population }
+import ./ceiling { headcount, is_too_soon, no_plan_shelters_more, population }
 import ./grouping
 import ./neighborhood { max_minutes }
 import ./plan { Plan, ends_in }
@@ -35,6 +35,7 @@ pub type Drill {
   pub readonly bottlenecks: Bottlenecks?,
 }
   claim describes(@outcome, @plan.scenario, @plan.groups)
+  claim cannot_be_beaten(@outcome, @plan.scenario)
 
 // The outcome's figures are those of these groups, and count everyone once. It's finished exactly
 // when they hold everyone who isn't stranded.
@@ -49,6 +50,17 @@ pub spec fn describes(outcome: Outcome, scenario: Scenario, groups: [Group]) -> 
       and part.sheltered + part.waiting + part.stranded == population(scenario)
       and part.waiting > 0
       and groups.all(group => group.arrival() <= part.minutes_planned)
+  }
+}
+
+// No plan shelters more people than a finished drill, or as many sooner. And none could have
+// finished in the time that another drill ran out of.
+pub spec fn cannot_be_beaten(outcome: Outcome, scenario: Scenario) -> Bool {
+  match outcome {
+    :finished(whole) => no_plan_shelters_more(scenario, whole.sheltered)
+      and (whole.minutes == 0 or is_too_soon(scenario, whole.minutes - 1, whole.sheltered))
+    :cut_short(part) => part.reason is not :out_of_time
+      or is_too_soon(scenario, part.minutes_planned, part.sheltered + part.waiting)
   }
 }
 
@@ -79,9 +91,11 @@ pub fn Routed.conclude(self) -> Drill {
   sheltered = plan.sheltered()
   stranded = plan.stranded
   outcome: Outcome = if plan.finishing_minute() is some(minutes) {
+    if minutes > 0 { @check_too_soon(minutes - 1, sheltered) }
     :finished(Finished { minutes, sheltered, stranded })
   } else {
     reason = @stop_reason else panic("the planner was done, but its plan leaves people out")
+    if reason is :out_of_time { @check_too_soon(@planner.minute, sheltered + plan.unplanned) }
     :cut_short(CutShort {
       reason,
       minutes_planned: @planner.minute,
@@ -92,6 +106,17 @@ pub fn Routed.conclude(self) -> Drill {
   }
 
   Drill { outcome, plan, bottlenecks: bottlenecks.find(@planner) }
+}
+
+// The planner's cut has to show that it missed no quicker plan. Only a bug there can cause the
+// panic.
+fn Routed.check_too_soon(self, minute: Size, people: Size) {
+  claim is_too_soon(@scenario, minute, people)
+
+  cut = @planner.cut else panic("the planner never ran out of time")
+  if ceiling.most_sheltered_by(@scenario, minute, cut.earliest) >= people {
+    panic("the planner may have missed a quicker plan")
+  }
 }
 
 // Returns none if everyone who can be sheltered has a route.

@@ -1,4 +1,6 @@
-import ./samples { hillside_closing, random_scenario }
+import sim
+import tasks
+import ./samples { hillside_closing, planned, random_scenario }
 
 fn outcome_within(time_limit: TimeLimit) -> Outcome {
   route(hillside_closing([2]), time_limit, _ => {}, () => none).conclude().outcome
@@ -56,4 +58,27 @@ test "wherever it's interrupted, a drill is whole or says that it isn't" (seed: 
       expect part.sheltered + part.waiting + part.stranded == scenario.neighborhood.population()
     }
   }
+}
+
+test "a drill can't end on the word of a planner that gave up too soon" {
+  sim.allow_panics(1)
+  scenario = hillside_closing([])
+  var planner = planned(scenario, deadline: 4)
+
+  // It sits out the minute in which it could have finished.
+  planner.allow_another_minute()
+  routed = Routed { scenario, planner, stop_reason: :out_of_time }
+  expect tasks.isolated(() => routed.conclude().outcome) fails tasks.StopReport { .. }
+}
+
+test "nor can it finish with a plan that's slower than it needs to be" {
+  sim.allow_panics(1)
+  scenario = hillside_closing([])
+  var planner = planned(scenario, deadline: 4)
+  for _ in 0..9 { planner.allow_another_minute() }
+  while planner.route_more() {}
+
+  expect planner.is_done()
+  routed = Routed { scenario, planner, stop_reason: none }
+  expect tasks.isolated(() => routed.conclude().outcome) fails tasks.StopReport { .. }
 }

@@ -1,6 +1,6 @@
 // A plan that has passed the safety check, and where it has everyone in each minute.
 import json { Json }
-import ./ceiling { headcount, no_plan_shelters_more, population }
+import ./ceiling { arrived_by, headcount, no_plan_shelters_more, population }
 import ./safety { Group }
 import ./scenario { Scenario, strands }
 
@@ -69,10 +69,6 @@ pub fn Plan.census(self, minute: Size) -> Census {
   }
 
   census
-}
-
-spec fn arrived_by(groups: [Group], minute: Size) -> Int {
-  groups.sum(group => if group.arrival() <= minute { group.people } else { 0 })
 }
 
 spec fn in_lanes(groups: [Group], minute: Size) -> Int {

@@ -32,7 +32,7 @@ pub spec fn never_jumps(group: Group) -> Bool {
   }
 }
 
-spec fn entering(groups: [Group], lane: Size, minute: Size) -> Int {
+pub spec fn entering(groups: [Group], lane: Size, minute: Size) -> Int {
   groups.sum(group => entering_by(group.legs, group.people, lane, minute))
 }
 
