@@ -1,5 +1,5 @@
 import ./drill { Finished, TimeLimit }
-import ./samples { hillside_closing }
+import ./samples { hillside_closing, random_scenario }
 
 // It stops once `children` of them have run, counting the baseline.
 fn compare(
@@ -53,4 +53,27 @@ test "a comparison that's stopped keeps what it has, and starts no more" {
   expect comparison.status == :cut_short
   expect ranked_lanes(comparison) == ["oak-school"]
   expect comparison.not_started == ["elm-park", "elm-oak"]
+}
+
+test "a rank is one more than the number of worse closures, and the untried are the last" (
+  seed: u32,
+  time_limit: u8,
+  children: u8,
+) {
+  baseline = random_scenario(seed)
+  lanes = baseline.neighborhood.lanes
+  closures = List
+    .filled_by(lanes.size, lane => Size(lane))
+    .filter(lane => not baseline.closed.has(lane))
+    .reversed()
+  comparison = compare(baseline, closures, time_limit, 1 + Int(children))
+  for entry in comparison.ranking {
+    worse = comparison.ranking.count(
+      other => (other.stranded, other.minutes) > (entry.stranded, entry.minutes)
+    )
+    expect entry.rank == 1 + worse
+  }
+
+  untried = closures[min(Int(children), closures.size)..]
+  expect comparison.not_started == untried.map(lane => lanes[lane].name)
 }

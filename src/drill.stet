@@ -64,6 +64,14 @@ pub spec fn cannot_be_beaten(outcome: Outcome, scenario: Scenario) -> Bool {
   }
 }
 
+// All that an outcome says of its scenario, once the plan behind it has been dropped.
+pub spec fn is_true_of(outcome: Outcome, scenario: Scenario) -> Bool {
+  opaque
+  cannot_be_beaten(outcome, scenario) and any groups: List<Group> {
+    safety.obeys_every_rule(scenario, groups) and describes(outcome, scenario, groups)
+  }
+}
+
 // A drill whose routing has ended, but which has yet to be checked and counted.
 pub type Routed { pub readonly scenario: Scenario, planner: Planner, stop_reason: StopReason? }
 
@@ -84,6 +92,7 @@ pub fn route(
 
 pub fn Routed.conclude(self) -> Drill {
   claim identical(result.plan.scenario, @scenario)
+  claim is_true_of(result.outcome, @scenario)
 
   plan = Plan(@scenario, grouping.groups_of(@planner))
   if plan.last_arrival() > @planner.minute { panic("the plan takes more time than was allowed") }

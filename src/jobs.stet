@@ -132,6 +132,8 @@ fn Job.report(self) -> RawJson {
 
 // A child runs inside its parent's task and under its id, so one cancel reaches them all.
 fn Job.run_child(self, scenario: Scenario, closure: Size?) -> Outcome {
+  claim if succeeds { drill.is_true_of(result, scenario) }
+
   routed = @route(scenario, closure)
   outcome = cores.compute(() => routed.conclude().outcome) else fail Abandoned {}
   calls.post_notice(rpc.notice_line("child", @notice(closure).put("outcome", outcome)))
