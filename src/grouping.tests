@@ -41,14 +41,17 @@ fn expect_no_harm(plan: Plan) {
   }
 }
 
-// A call can be stopped after any search, so each of those states has to make a safe plan.
+// A call can be stopped after any search, so each of those states has to make a safe plan, in
+// which nobody sets off who can't arrive in the time allowed.
 fn expect_a_plan_after_every_search(scenario: Scenario) {
   var planner = Planner(scenario)
   loop {
     plan = plan_of(planner)
     expect plan.census(planner.minute).sheltered == planner.sheltered
+    expect plan.sheltered() == planner.sheltered
     expect plan.finishing_minute() == if planner.is_done() { planner.minute } else { none }
-    if planner.is_done() { return expect_no_harm(plan) }
+    expect_no_harm(plan)
+    if planner.is_done() { return }
     if not planner.route_more() { planner.allow_another_minute() }
   }
 }
