@@ -1,4 +1,4 @@
-import ./model { most_sheltered }
+import ./model { effect_of, most_sheltered }
 import ./neighborhood { BlockEntry, Description, LaneEntry, Neighborhood, ShelterEntry }
 import ./samples { build, closing, planned, random_scenario }
 import ./scenario { Scenario }
@@ -61,5 +61,41 @@ test "enlarging everything else would shelter nobody sooner" {
     expect bottlenecks.minute == if planner.is_done() { planner.minute - 1 } else { planner.minute }
     expect most_sheltered(enlarge_all_but(bottlenecks, scenario), bottlenecks.minute)
       == most_sheltered(scenario, bottlenecks.minute)
+  }
+}
+
+// A lane that's full for five minutes costs five people for each place that it loses, and can't
+// gain more than five for each place that it's given. Unless another limit ties with it, that
+// leaves just one possible value for `full_minutes`.
+fn expect_each_one_to_matter(scenario: Scenario, deadline: Size) {
+  bottlenecks = find(planned(scenario, deadline)) else return
+  minute = bottlenecks.minute
+  for full in bottlenecks.lanes {
+    lane = scenario.neighborhood.lanes[full.lane]
+    expect [(lane.from, lane.to), (lane.to, lane.from)].has((full.from, full.to))
+    expect full.full_minutes > 0
+    expect -effect_of(scenario, minute, :lane(full.lane, full.from), -1) >= full.full_minutes
+    expect effect_of(scenario, minute, :lane(full.lane, full.from), 1) <= full.full_minutes
+  }
+
+  for shelter in bottlenecks.shelters {
+    expect effect_of(scenario, minute, :shelter(shelter), -1) == -1
+  }
+
+  expect bottlenecks.lanes.map(full => -full.full_minutes).is_sorted()
+  expect Set.of(bottlenecks.lanes.map(full => full.lane)).size == bottlenecks.lanes.size
+}
+
+test "narrowing any bottleneck would shelter fewer, by as much as it's full" (
+  seed: u32,
+  deadline: u8,
+) {
+  expect_each_one_to_matter(random_scenario(seed), deadline)
+}
+
+test "it would in a fixed thousand neighborhoods too" {
+  set_time_limit(120s)
+  for seed in 0..1_000 {
+    expect_each_one_to_matter(random_scenario(u32(seed)), if seed % 2 == 0 { 5 } else { 999 })
   }
 }

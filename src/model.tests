@@ -6,27 +6,45 @@
 import graph
 import ./scenario { Scenario }
 
+// A tiny change to one shelter's size, or to one direction of a lane's capacity.
+pub type Limit = shelter(Size) | lane(number: Size, from: Size)
+
+// People are counted in parts, so that a limit can change by too little to make another one matter.
+const parts = 1_000
+
 pub fn most_sheltered(scenario: Scenario, deadline: Size) -> Int {
+  most_parts_sheltered(scenario, deadline, _ => 0) / parts
+}
+
+// How many more parts can be sheltered if the limit grows by `change` parts.
+pub fn effect_of(scenario: Scenario, deadline: Size, limit: Limit, change: Int) -> Int {
+  most_parts_sheltered(scenario, deadline, other => if other == limit { change } else { 0 })
+    - most_parts_sheltered(scenario, deadline, _ => 0)
+}
+
+fn most_parts_sheltered(scenario: Scenario, deadline: Size, extra: fn(Limit) -> Int) -> Int {
   places = scenario.neighborhood.places
   count = places.size
   source = count * (deadline + 1)
   sink = source + 1
   var edges = List<(Int, Int, Int)>()
   for number, place in places {
-    edges.push((source, number, place.people))
+    edges.push((source, number, place.people * parts))
     for minute in 0..deadline {
-      edges.push((minute * count + number, (minute + 1) * count + number, 1_000_000))
+      edges.push((minute * count + number, (minute + 1) * count + number, 1_000_000 * parts))
     }
 
-    edges.push((deadline * count + number, sink, place.room))
+    edges.push((deadline * count + number, sink, place.room * parts + extra(:shelter(number))))
   }
 
   for number, lane in scenario.neighborhood.lanes {
     if scenario.closed.has(number) { continue }
     for end in lane.minutes..=deadline {
       start = end - lane.minutes
-      edges.push((start * count + lane.from, end * count + lane.to, lane.capacity))
-      edges.push((start * count + lane.to, end * count + lane.from, lane.capacity))
+      for (from, to) in [(lane.from, lane.to), (lane.to, lane.from)] {
+        capacity = lane.capacity * parts + extra(:lane(number, from))
+        edges.push((start * count + from, end * count + to, capacity))
+      }
     }
   }
 
