@@ -3,7 +3,7 @@
 ## Open questions about the spec
 - **May a household be split?** The spec speaks of households, but only gives block populations. So people are routed one by one, and a block's people may take different routes to different shelters.
 - **What is a lane's capacity?** It's taken as the number of people who may enter the lane in one minute, from both ends together. Every lane can be walked both ways.
-- **Who is stranded?** Those with no open way to a shelter, and those for whom the shelters that they can reach have no room. When room is short, those who can arrive first get it.
+- **Who is stranded?** Those with no open way to a shelter, and those for whom the shelters that they can reach have no room. When room is short, those who can arrive first get it. That's taken to mean that a finished plan leaves nobody at home who could get to a shelter, in the lane room that's left, before someone who is sheltered there. So distance decides, and not need. Is that what the association wants?
 - **Which closure matters most?** The one that strands the most people, and among those, the one whose drill takes longest.
 - **Are a comparison's children calls of their own?** No. They run one at a time under the parent's id, and can only be canceled together.
 

@@ -2,6 +2,7 @@
 import json { Json }
 import ./bottlenecks { Bottlenecks }
 import ./ceiling { headcount, is_too_soon, no_plan_shelters_more, population }
+import ./first_come
 import ./grouping
 import ./neighborhood { max_minutes }
 import ./plan { Plan, ends_in }
@@ -94,7 +95,10 @@ pub fn Routed.conclude(self) -> Drill {
   claim identical(result.plan.scenario, @scenario)
   claim is_true_of(result.outcome, @scenario)
 
-  plan = Plan(@scenario, grouping.groups_of(@planner))
+  var groups = grouping.groups_of(@planner)
+  if @planner.is_done() { groups = first_come.give_room(@planner, groups) }
+
+  plan = Plan(@scenario, groups)
   if plan.last_arrival() > @planner.minute { panic("the plan takes more time than was allowed") }
 
   sheltered = plan.sheltered()

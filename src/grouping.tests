@@ -1,5 +1,5 @@
 import ./plan { Plan }
-import ./samples { build, closing, planned, random_scenario }
+import ./samples { build, closing, expect_no_harm, planned, random_scenario }
 import ./scenario { Scenario }
 
 fn plan_of(planner: Planner) -> Plan { Plan(planner.scenario, groups_of(planner)) }
@@ -25,20 +25,6 @@ test "a walk that comes back to a place becomes a wait there" {
   }
 
   expect party.legs.map(leg => (leg.from, leg.to, leg.start)) == [(0, 1, 0), (1, 3, 3)]
-}
-
-fn expect_no_harm(plan: Plan) {
-  for group in plan.groups {
-    expect Set.of(group.legs.map(leg => leg.to) + [group.home()]).size == group.legs.size + 1
-  }
-
-  // Nobody meets anyone head-on in a lane.
-  legs = plan.groups.flat_map(group => group.legs)
-  for a in legs {
-    expect not legs.any(
-      b => a.lane == b.lane and a.from == b.to and a.start < b.end and b.start < a.end
-    )
-  }
 }
 
 // A call can be stopped after any search, so each of those states has to make a safe plan, in

@@ -25,7 +25,7 @@ pub data Cut { minute: Size, earliest: List<Size> }
 pub type Planner {
   pub readonly scenario: Scenario,
   pub readonly ways: List<Way>,
-  ways_from: List<List<Size>>,
+  pub readonly ways_from: List<List<Size>>,
   pub readonly shelters: List<Size>,
   // The time allowed so far.
   pub readonly minute: Size = 0,

@@ -3,6 +3,7 @@ import random
 import ./neighborhood {
   BlockEntry, Description, LaneEntry, Neighborhood, ShelterEntry, max_minutes,
 }
+import ./plan { Plan }
 import ./planner { Planner }
 import ./scenario { Scenario }
 
@@ -84,5 +85,19 @@ pub fn planned(scenario: Scenario, deadline: Size = max_minutes) -> Planner {
     while planner.route_more() {}
     if planner.is_done() or planner.minute == deadline { return planner }
     planner.allow_another_minute()
+  }
+}
+
+pub fn expect_no_harm(plan: Plan) {
+  for group in plan.groups {
+    expect Set.of(group.legs.map(leg => leg.to) + [group.home()]).size == group.legs.size + 1
+  }
+
+  // Nobody meets anyone head-on in a lane.
+  legs = plan.groups.flat_map(group => group.legs)
+  for a in legs {
+    expect not legs.any(
+      b => a.lane == b.lane and a.from == b.to and a.start < b.end and b.start < a.end
+    )
   }
 }

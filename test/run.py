@@ -116,6 +116,11 @@ def test_the_largest_neighborhood():
     assert plan(largest(room=1100, max_capacity=40), ["l500", "l501"])["status"] == "finished"
 
 
+def test_the_largest_neighborhood_short_of_room():
+    outcome = plan(largest(room=500, max_capacity=40))
+    assert (outcome["status"], outcome["stranded"]) == ("finished", 50_000)
+
+
 def test_the_longest_drill():
     assert plan(grid(40, 25, 100, 3, 50_000, 20))["reason"] == "out_of_time"
 

@@ -1,0 +1,160 @@
+// When room is short, gives it to those who can arrive first.
+//
+// The planner only minds how many are sheltered. When it moves people on to a farther shelter, it
+// gives their places to whoever lives nearest, even if they have to queue for so long that someone
+// else would get there sooner. So here the last to arrive at a shelter makes way for anyone at home
+// who can beat them. That changes no shelter's count, and it ends because arrivals only get
+// earlier.
+import graph
+import ./planner { Planner, Way }
+import ./safety { Group, Leg }
+
+type Seating {
+  ways: List<Way>,
+  ways_from: List<List<Size>>,
+  // For each lane and the place that it's entered from, the way's number.
+  way_numbers: Map<(Size, Size), Size>,
+  last_minute: Size,
+  // For each way and minute, the people who enter it then.
+  entering: List<List<u16>>,
+  // For each place, its people who have no route.
+  at_home: List<Size>,
+  // For each place, the groups that are sheltered there, with the last to arrive on top.
+  guests: List<Heap<Group>>,
+}
+
+// `groups` is the planner's finished plan.
+pub fn give_room(planner: Planner, take groups: List<Group>) -> List<Group> {
+  if planner.unrouted.all(people => people == 0) { return groups }
+
+  var seating = Seating(planner)
+  for group in take groups { seating.admit(group) }
+
+  var search = graph.Search.new(planner.unrouted.size)
+  while seating.swap_some(edit search) {}
+
+  var settled = List<Group>()
+  for edit guests in seating.guests { settled.append(replace(edit guests, Heap()).into_list()) }
+  settled
+}
+
+fn Seating.new(planner: Planner) -> Seating {
+  places = planner.scenario.neighborhood.places
+  var way_numbers = Map<(Size, Size), Size>()
+  for number, way in planner.ways { way_numbers[(way.lane, way.from)] = number }
+
+  Seating {
+    ways: planner.ways,
+    ways_from: planner.ways_from,
+    way_numbers,
+    last_minute: planner.minute,
+    entering: List.filled(planner.ways.size, List.filled(planner.minute + 1, u16(0))),
+    at_home: places.map(place => Size(place.people)),
+    guests: List.filled(places.size, Heap<Group>()),
+  }
+}
+
+fn is_later(a: Group, b: Group) -> Bool { a.arrival() > b.arrival() }
+
+fn Seating.way_of(self, leg: Leg) -> Size {
+  @way_numbers.get((leg.lane, leg.from)) else panic("a leg isn't on an open lane")
+}
+
+fn Seating.admit(edit self, take group: Group) {
+  @at_home[group.home()] -= group.people
+  for leg in group.legs {
+    way = @way_of(leg)
+    @entering[way][leg.start] += u16(group.people)
+  }
+
+  shelter = group.shelter()
+  @guests[shelter].push(group, is_later)
+}
+
+// Sends home up to `at_most` of the shelter's last group, and returns how many.
+fn Seating.turn_away(edit self, shelter: Size, at_most: Size) -> Size {
+  var last = @guests[shelter].pop(is_later) else panic("the shelter is empty")
+  people = min(last.people, at_most)
+  @at_home[last.home()] += people
+  for leg in last.legs {
+    way = @way_of(leg)
+    @entering[way][leg.start] -= u16(people)
+  }
+
+  last.people -= people
+  if last.people > 0 { @guests[shelter].push(last, is_later) }
+  people
+}
+
+// Makes at most one swap at each shelter. Returns false if there were none to make.
+fn Seating.swap_some(edit self, edit search: graph.Search) -> Bool {
+  @find_quickest_walks(edit search)
+  var has_swapped = false
+  for shelter in 0..@guests.size {
+    last_arrival = @guests[shelter].peek()?.arrival() else continue
+    if search.paths.cost(shelter) is some(arrival) and arrival < last_arrival {
+      legs = @walk_to(shelter, search.paths)
+
+      // An earlier swap may have taken the people or the lanes that this one needs.
+      var spare = @at_home[legs[0].from]
+      for leg in legs { spare = min(spare, @spare_room(leg)) }
+      if spare == 0 { continue }
+      people = @turn_away(shelter, spare)
+      @admit(Group { people, legs })
+      has_swapped = true
+    }
+  }
+
+  has_swapped
+}
+
+// A place's cost is the first minute in which someone at home can be there, in nobody's way.
+fn Seating.find_quickest_walks(self, edit search: graph.Search) {
+  homes = List.filled_by(@at_home.size, place => Size(place)).filter(place => @at_home[place] > 0)
+
+  // allow(slow-guard): it visits each start once, as the search itself does.
+  search.start(homes.map(home => graph.Step { to: home, cost: 0 }))
+  while search.next() is some((place, now)) {
+    for number in @ways_from[place] {
+      way = @ways[number]
+      arrives_before = search.paths.cost(way.to) else @last_minute
+      start = @first_opening(number, now, arrives_before - way.minutes) else continue
+      cost = u32(start + way.minutes - now)
+      _ = search.relax(graph.Step { to: way.to, cost, edge: u32(number) })
+    }
+  }
+}
+
+// The first minute in `from..until` in which the way has room, and nobody would be met head-on.
+fn Seating.first_opening(self, way: Size, from: Size, until: Int) -> Size? {
+  Way { minutes, capacity, .. } = @ways[way]
+  var start = from
+  while start < until {
+    if @entering[way][start] == capacity {
+      start += 1
+      continue
+    }
+
+    first = max(start - minutes + 1, 0)
+    oncoming = @entering[way ^ 1][first..start + minutes].find_last_where(people => people > 0)
+      else return start
+    start = first + oncoming + minutes
+  }
+
+  none
+}
+
+fn Seating.spare_room(self, leg: Leg) -> Size {
+  way = @way_of(leg)
+  if @first_opening(way, leg.start, leg.start + 1) is none { return 0 }
+  @ways[way].capacity - Int(@entering[way][leg.start])
+}
+
+fn Seating.walk_to(self, shelter: Size, paths: graph.ShortestPaths) -> List<Leg> {
+  path = paths.path(shelter) else panic("the shelter wasn't reached")
+  path.edges.map(number => {
+    Way { lane, from, to, minutes, .. } = @ways[number]
+    end = paths.cost(to) else panic("a place on the path wasn't reached")
+    Leg { lane, from, to, start: end - minutes, end }
+  })
+}
