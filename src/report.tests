@@ -1,5 +1,6 @@
 import ./drill { TimeLimit }
-import ./samples { hillside_closing, random_scenario }
+import ./safety { Group, Leg }
+import ./samples { build, closing, hillside_closing, random_scenario }
 
 fn report_on(scenario: Scenario, time_limit: TimeLimit = 999) -> Report {
   Report(drill.route(scenario, time_limit, _ => {}, () => none).conclude())
@@ -39,4 +40,72 @@ test "a report's totals agree with one another" (seed: u32, time_limit: u8) {
   expect report.shelters.sum(shelter => shelter.people) == last.sheltered
   expect report.left_at_home.sum(block => block.people) == last.waiting + last.stranded
   expect report.stranded_areas.sum(area => area.stranded) == last.stranded
+}
+
+test "a shelter with no room isn't listed, and nor are bottlenecks if no minute was planned" {
+  scenario = closing(build([("a", 5)], [("s", 0), ("t", 9)], [("a", "s", 1, 5), ("s", "t", 1, 5)]))
+  expect report_on(scenario).shelters == [ShelterUse { shelter: "t", people: 5, size: 9 }]
+
+  canceled = Report(drill.route(scenario, 999, _ => {}, () => :canceled).conclude())
+  expect not json.encode(canceled).contains("bottlenecks")
+  expect canceled.left_at_home == [BlockCount { block: "a", people: 5 }]
+}
+
+// Reads a route as a client would, from its names alone.
+fn groups_on(route: Route, neighborhood: Neighborhood) -> List<Group> {
+  route.groups.map(departure => {
+    var at = place_named(route.block, neighborhood), legs = List<Leg>()
+    for i, name in route.lanes {
+      number = neighborhood.lanes.find_where(lane => lane.name == name) else panic("no such lane")
+      lane = neighborhood.lanes[number]
+      to = if at == lane.from { lane.to } else { lane.from }
+      start = departure.enters[i]
+      legs.push(Leg { lane: number, from: at, to, start, end: start + lane.minutes })
+      at = to
+    }
+
+    group = Group { people: departure.people, legs }
+    expect at == place_named(route.shelter, neighborhood) and group.arrival() == departure.arrives
+    group
+  })
+}
+
+fn place_named(name: Str, neighborhood: Neighborhood) -> Size {
+  neighborhood.places.find_where(place => place.name == name) else panic("no such place")
+}
+
+test "a report's names lead back to the plan that was checked" (seed: u32, time_limit: u8) {
+  scenario = random_scenario(seed)
+  neighborhood = scenario.neighborhood
+  concluded = drill.route(scenario, time_limit, _ => {}, () => none).conclude()
+  report = Report(concluded)
+  groups = report.routes.flat_map(route => groups_on(route, neighborhood))
+  expect groups.map(group => "{group}").sorted()
+    == concluded.plan.groups.map(group => "{group}").sorted()
+
+  for number, place in neighborhood.places {
+    left = groups.filter(group => group.home() == number).sum(group => group.people)
+    stayed =
+      report.left_at_home.filter(entry => entry.block == place.name).sum(entry => entry.people)
+    expect left + stayed == place.people
+
+    arrived = groups.filter(group => group.shelter() == number).sum(group => group.people)
+    expect report.shelters
+        .filter(entry => entry.shelter == place.name)
+        .map(entry => (entry.people, entry.size))
+      == if place.room > 0 { [(arrived, place.room)] } else { [] }
+  }
+}
+
+test "those whom a finished drill leaves at home are in its stranded areas" (seed: u32) {
+  report = report_on(random_scenario(seed))
+  for area in report.stranded_areas {
+    at_home = report.left_at_home.filter(entry => area.blocks.has(entry.block))
+    expect at_home.sum(entry => entry.people) == area.stranded
+    expect (area.reason == :no_room) == report.routes.any(route => area.blocks.has(route.block))
+  }
+
+  for entry in report.left_at_home {
+    expect report.stranded_areas.count(area => area.blocks.has(entry.block)) == 1
+  }
 }
