@@ -20,6 +20,10 @@ fn call(id: Int, method: Str, params: Str) -> Text {
   `{"jsonrpc":"2.0","id":` + "{id}" + `,"method":"` + method + `","params":` + params + "}\n"
 }
 
+fn notification(method: Str, params: Str) -> Text {
+  `{"jsonrpc":"2.0","method":"` + method + `","params":` + params + "}\n"
+}
+
 fn result(id: Int, value: Str) -> Text {
   `{"jsonrpc":"2.0","id":` + "{id}" + `,"result":` + value + "}\n"
 }
@@ -299,5 +303,76 @@ test "a comparison that's canceled late ranks only the children that finished" w
       == values(whole.join("\n"), "params.lane")
     expect answer.cut_short.map(entry => entry.lane) == ["l{answer.ranking.size}"]
     expect answer.not_started.size == 19 - answer.ranking.size
+  })
+}
+
+test "a load that's refused keeps the old neighborhood" with scenarios {
+  with_server(() => {
+    load_hillside("a")
+    mistaken = json.encode(describe([("a", 1)], [("s", 1)], [("ash", "s", 1, 1)]))
+    expect send("a", call(1, "load", mistaken))
+      == refusal(1, -32602, "no block or shelter is named 'ash'")
+    expect values(send("a", call(2, "scenario", `{}`)), "result.outcome") == [finished(5, 50, 0)]
+  })
+}
+
+test "without an id, a load is obeyed in silence, and a drill isn't run" with scenarios {
+  with_server(() => {
+    expect send("a", notification("load", json.encode(hillside()))) == ""
+    expect send("a", notification("load", `{}`)) == ""
+    expect send("a", notification(each("scenario", "compare"), `{}`)) == ""
+    expect values(send("a", call(1, "scenario", `{}`)), "result.outcome") == [finished(5, 50, 0)]
+  })
+}
+
+test "a connection is closed after a minute of silence partway through a line" with scenarios {
+  with_server(() => {
+    load_hillside("a")
+    expect send("a", `{"jsonrpc":`) == ""
+    wait(55s)
+    expect not write_bytes("a", "", 1s).is_closed()
+    wait(5s)
+    expect write_bytes("a", "", 1s).is_closed()
+  })
+}
+
+test "a connection is closed after a minute of not reading" with scenarios {
+  with_server(() => {
+    _ = start_slow_calls("a", call(1, "compare", `{}`))
+    _ = start_slow_calls("b", call(1, "compare", `{}`))
+    wait(50s)
+    expect values(send_until_answered("a", "", 1), "result.status") == [`"finished"`]
+    wait(15s)
+    expect write_bytes_until("b", "", 5s, reply => reply.is_closed()).is_closed()
+  })
+}
+
+test "however a cancel races with comparisons, it only stops its own" with scenarios {
+  with_server(() => {
+    load = call(0, "load", json.encode(hillside()))
+    compares = call(1, "compare", `{}`) + call(2, "compare", `{}`)
+    cancel = call(3, "cancel", `{"id":1}`)
+
+    // The second client's cancel names no call of its own, since a string isn't a number.
+    requests = [load + compares + cancel, load + compares + call(3, "cancel", `{"id":"1"}`)]
+    replies = simulate(
+      only: [],
+      () => tasks.map_index(2, i => send_until_answered("client-{i}", requests[i], 4)),
+    )
+
+    whole = values(answer_to(2, replies[0]), "result")
+    expect values(answer_to(2, replies[0]), "result.status") == [`"finished"`]
+    expect values(answer_to(1, replies[1]), "result") == whole
+    expect values(answer_to(2, replies[1]), "result") == whole
+    expect values(answer_to(3, replies[1]), "result.was_running") == ["false"]
+
+    raced = json.parse(answer_to(1, replies[0])).at("result").decode<Comparison>()
+    expect raced.ranking.size + raced.cut_short.size + raced.not_started.size == 3
+    expect raced.cut_short.size <= 1
+    if values(answer_to(3, replies[0]), "result.was_running") == ["false"] {
+      expect raced.status == :finished
+    }
+
+    expect send("client-0", "") == ""
   })
 }

@@ -183,6 +183,27 @@ def test_a_line_may_be_a_mebibyte_and_no_more():
     assert json.loads(client.lines.read())["error"]["code"] == -32600
 
 
+def cpu_ticks(server):
+    with open(f"/proc/{server.pid}/stat") as stat:
+        return sum(map(int, stat.read().rpartition(")")[2].split()[11:13]))
+
+
+def leave_during_a_call(server):
+    """The comparison would keep a core busy for many minutes, so an idle second shows it stopped."""
+    client = Client()
+    client.call("load", **largest(room=1100, max_capacity=40))
+    client.send(1, "compare")
+    client.read_until(lambda message: message["method"] == "progress")
+    client.lines.close()
+    client.socket.close()
+    for _ in range(30):
+        before = cpu_ticks(server)
+        time.sleep(1)
+        if cpu_ticks(server) - before <= 2:
+            return
+    raise AssertionError("the server is still working for a client that has gone")
+
+
 def stop_during_a_call(server):
     client = Client()
     client.call("load", **largest(room=1100, max_capacity=40))
@@ -203,6 +224,8 @@ def main():
                 began = time.monotonic()
                 test()
                 print(f"{name}: {time.monotonic() - began:.1f} s", flush=True)
+        if os.path.exists("/proc/self/stat"):
+            leave_during_a_call(server)
         stop_during_a_call(server)
     finally:
         server.kill()
