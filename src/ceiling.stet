@@ -56,6 +56,7 @@ pub fn most_sheltered_by(scenario: Scenario, minute: Size, earliest: [Size]) -> 
 
   var most = 0
   for number, place in scenario.neighborhood.places {
+    // So far it counts those who are early at home, and the shelters where nobody need be early.
     invariant most == place_limits(scenario.neighborhood.places, minute, earliest, number)
 
     if earliest[number] > 0 { most += place.people }

@@ -117,8 +117,6 @@ fn number_names(things: Str, names: [Text]) -> Map<Text, Size> {
 
   var numbers = Map<Text, Size>()
   for number, name in names {
-    invariant is_numbering(numbers, names[..number])
-
     if numbers.has(name) { fail Mistake { message: "two {things} are named '{name}'" } }
     numbers[name] = number
   }

@@ -85,11 +85,6 @@ proof fn legs_are_in_order(scenario: Scenario, group: Group) {
   claim every leg in group.legs {
     group.departure() <= leg.start and leg.end <= group.arrival()
   }
-
-  prove every i in 0..group.legs.size { group.legs[0].start <= group.legs[i].start }
-  prove every j in 0..group.legs.size {
-    every i in 0..=j { group.legs[i].end <= group.legs[j].end }
-  }
 }
 
 pub spec fn Plan.leaves_nobody_out(self) -> Bool {

@@ -69,7 +69,6 @@ fn Scenario.area_numbers(self) -> List<Size> {
   count = @neighborhood.places.size
   var connected = graph.UnionFind.new()
   for number, lane in @neighborhood.lanes {
-    invariant every place in 0..count { 0 <= connected.smallest_in_set(place) < count }
     invariant every earlier, joined in @neighborhood.lanes[..number] {
       @closed.has(earlier)
         or connected.smallest_in_set(joined.from) == connected.smallest_in_set(joined.to)

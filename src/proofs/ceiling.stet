@@ -103,7 +103,6 @@ proof fn shortfall_stays_home(scenario: Scenario, groups: [Group], inside: [Bool
     no_walk_breaks_a_seal(scenario, group, inside, group.legs.size - 1)
   }
 
-  prove headcount(groups) <= coming_from(groups, outside) + going_to(groups, inside)
   no_more_leave_than_live_there(scenario, groups, outside)
   no_more_arrive_than_fit(scenario, groups, inside)
   prove people_in(places, outside) + room_in(places, inside)

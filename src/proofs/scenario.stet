@@ -108,6 +108,8 @@ proof fn short_areas_are_the_worst(scenario: Scenario, area_numbers: [Size], are
   by_place_or_area(places, area_numbers, areas, worst, is_short)
   worst_choice(areas, is_short)
   prove is_sealed(scenario, worst) and shortfall(places, worst) == total_stranded(areas)
+
+  // Any other sealed places are whole areas too, so they're just another choice of those.
   prove every inside: List<Bool> {
     if is_sealed(scenario, inside) { shortfall(places, inside) <= total_stranded(areas) }
   } by {
