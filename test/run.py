@@ -125,6 +125,31 @@ def test_the_longest_drill():
     assert plan(grid(40, 25, 100, 3, 50_000, 20))["reason"] == "out_of_time"
 
 
+def town(people, shelters, room, max_capacity, depth, stretch, seed=1):
+    """500 blocks, with every shelter in the first `depth` streets and walks `stretch` times as long."""
+    neighborhood = grid(25, 20, people, shelters, room, max_capacity, seed)
+    rng = random.Random(seed)
+    for lane in neighborhood["lanes"][-shelters:]:
+        lane["from"] = f"{rng.randrange(depth)},{rng.randrange(20)}"
+    for lane in neighborhood["lanes"]:
+        lane["minutes"] *= stretch
+    return neighborhood
+
+
+def plan_in_seconds(neighborhood):
+    """These towns take 3 seconds at most, so the limit leaves room for a much slower machine."""
+    began = time.monotonic()
+    outcome = plan(neighborhood)
+    seconds = time.monotonic() - began
+    assert seconds < 25, f"the drill took {seconds:.0f} s to plan"
+    return outcome
+
+
+def test_a_town_with_all_of_its_shelters_on_one_side():
+    outcome = plan_in_seconds(town(10, shelters=30, room=180, max_capacity=10, depth=3, stretch=10))
+    assert outcome == {"status": "finished", "minutes": 514, "sheltered": 5000, "stranded": 0}
+
+
 def test_a_plan_too_large_for_memory_only_stops_its_own_call():
     """100,000 people leave one by one, and each walks down 1,000 lanes."""
     ends = [(0, 1, 1)] * 300 + [(i, i + 1, 10_000) for i in range(1, 1000)]
