@@ -137,7 +137,7 @@ def town(people, shelters, room, max_capacity, depth, stretch, seed=1):
 
 
 def plan_in_seconds(neighborhood):
-    """These towns take 3 seconds at most, so the limit leaves room for a much slower machine."""
+    """These towns take about 4 seconds at most, so the limit leaves room for a much slower machine."""
     began = time.monotonic()
     outcome = plan(neighborhood)
     seconds = time.monotonic() - began
@@ -148,6 +148,19 @@ def plan_in_seconds(neighborhood):
 def test_a_town_with_all_of_its_shelters_on_one_side():
     outcome = plan_in_seconds(town(10, shelters=30, room=180, max_capacity=10, depth=3, stretch=10))
     assert outcome == {"status": "finished", "minutes": 514, "sheltered": 5000, "stranded": 0}
+
+
+def test_a_town_is_planned_in_seconds_whatever_its_layout():
+    rng = random.Random(1)
+    for seed in range(12):
+        shelters = rng.choice([5, 20, 60])
+        layout = {
+            "room": rng.choice([4000, 5100, 6000]) // shelters,
+            "max_capacity": rng.choice([2, 10, 50]),
+            "depth": rng.choice([2, 25]),
+            "stretch": rng.choice([1, 5, 15]),
+        }
+        plan_in_seconds(town(10, shelters, seed=seed, **layout))
 
 
 def test_a_plan_too_large_for_memory_only_stops_its_own_call():
