@@ -7,7 +7,12 @@
 //
 // The search is A*, and a step costs the minutes that it spans, even if it's an undone one. Waiting
 // at home is free, so people don't crowd in front of a narrow lane.
+//
+// Whoever can be at a place in one minute can wait there for any later one. So a search only takes
+// the last chance to use each lane, and only comes back to a place in a later minute. Otherwise it
+// would try every place in every minute.
 import graph
+import ./minutes { Minutes }
 import ./neighborhood { Capacity, WalkingTime, max_blocks, max_minutes, max_shelters }
 import ./scenario { Scenario }
 
@@ -17,6 +22,9 @@ const max_nodes = (max_blocks + max_shelters) * (max_minutes + 1)
 pub data Way { lane: Size, from: Size, to: Size, minutes: WalkingTime, capacity: Capacity }
 
 data Node { place: Size, minute: Size }
+
+// A step of a search, back to `node`. `way` is the one that's walked or undone, if there is one.
+data Step { node: Node, cost: Size, way: Size = 0 }
 
 // The planner's `earliest`, once nobody else could arrive by `minute`. It's a minimum cut: every
 // lane that leads into its skipped nodes from the others is full.
@@ -36,6 +44,9 @@ pub type Planner {
   pub readonly unrouted: List<Size>,
   // For each minute and way, the people who enter it then.
   pub readonly entering: List<List<u16>>,
+  // For each way, the minutes in which anyone enters it, and those in which it has room for more.
+  in_use: List<Minutes>,
+  with_room: List<Minutes>,
   // For each minute and place, the people who stay for the next minute. The last row is sheltered.
   staying: List<List<u32>>,
   // For each place, a minute before which nobody without a route can get there, whatever is undone.
@@ -66,7 +77,9 @@ pub fn Planner.new(scenario: Scenario) -> Planner {
 
   var planner = Planner {
     scenario,
-    entering: [List.filled(ways.size, u16(0))],
+    entering: [],
+    in_use: List.filled(ways.size, Minutes()),
+    with_room: List.filled(ways.size, Minutes()),
     ways,
     ways_from,
     shelters,
@@ -76,8 +89,14 @@ pub fn Planner.new(scenario: Scenario) -> Planner {
     earliest: List.filled(places.size, Size(0)),
   }
 
+  planner.add_minute_to_ways()
   planner.measure_distances()
   planner
+}
+
+fn Planner.add_minute_to_ways(edit self) {
+  for edit minutes in @with_room { minutes.set(@entering.size, true) }
+  @entering.push(List.filled(@ways.size, u16(0)))
 }
 
 fn Planner.measure_distances(edit self) {
@@ -96,7 +115,7 @@ pub fn Planner.is_done(self) -> Bool { @sheltered == @goal }
 pub fn Planner.allow_another_minute(edit self) {
   require @minute < max_minutes
 
-  @entering.push(List.filled(@ways.size, u16(0)))
+  @add_minute_to_ways()
   @staying.push(copy @staying[@minute])
   @minute += 1
 }
@@ -145,73 +164,83 @@ fn Planner.search_back_from(edit self, shelters: [Size]) -> graph.ShortestPath? 
 
   // allow(slow-guard): it visits each start once, as the search itself does.
   @search.start(starts)
-  var tried = List<Node>()
+  var untried = copy @earliest  // For each place, the first minute that's still worth trying.
   while @search.next() is some((number, _)) {
     node = @node_at(number)
+    if node.minute < untried[node.place] { continue }
     if @unrouted[node.place] > 0 { return @search.paths.path(number) }
-    tried.push(node)
-    @step_back_from(node)
+    untried[node.place] = node.minute + 1
+    @step_back_from(node, untried)
   }
 
-  for node in tried {
-    @earliest[node.place] = max(@earliest[node.place], node.minute + 1)
-  }
-
+  @earliest = untried
   none
 }
 
-// Someone can be here by having waited or walked, or by not taking a wait or a walk from here.
-fn Planner.step_back_from(edit self, node: Node) {
+// Someone can be here by not taking a wait from here, or by way of one of the lanes.
+fn Planner.step_back_from(edit self, node: Node, untried: [Size]) {
   Node { place, minute } = node
-  @consider(place, minute - 1, cost: 1)
-  if minute < @minute and @staying[minute][place] > 0 { @consider(place, minute + 1, cost: 1) }
+  if minute < @minute and @staying[minute][place] > 0 {
+    @consider(Step { node: Node { place, minute: minute + 1 }, cost: 1 })
+  }
 
   for i in 0..@ways_from[place].size {
-    outward = @ways_from[place][i]
-    inward = outward ^ 1
-    Way { to: neighbor, minutes, .. } = @ways[outward]
-    if minute - minutes >= @earliest[neighbor] and @can_enter(inward, minute - minutes) {
-      @consider(neighbor, minute - minutes, cost: minutes, way: inward)
-    }
-
-    if @entering[minute][outward] > 0 {
-      @consider(neighbor, minute + minutes, cost: minutes, way: outward)
-    }
+    step = @last_chance(@ways_from[place][i], minute) else continue
+    if step.node.minute >= untried[step.node.place] { @consider(step) }
   }
 }
 
-// Nobody is sent into a lane against others, so each direction in turn has its whole capacity. That
-// costs no time, because both parties can wait instead, and take over each other's routes.
-fn Planner.can_enter(self, way: Size, start: Size) -> Bool {
-  Way { minutes, capacity, .. } = @ways[way]
-  overlapping = @entering[max(start - minutes + 1, 0)..start + minutes]
-  @entering[start][way] < capacity and overlapping.all(entering => entering[way ^ 1] == 0)
+// The latest that someone could be at the far end of `outward`, and so have someone at its near end
+// by `minute`. They either walk in, or take over from the last people to walk out, who then stay.
+//
+// Nobody walks in until those people are through. So nobody meets others head-on, and each
+// direction in turn has the lane's whole capacity.
+inline fn Planner.last_chance(self, outward: Size, minute: Size) -> Step? {
+  Way { to: place, minutes, .. } = @ways[outward]
+  inward = outward ^ 1
+  last_out = @in_use[outward].last_until(minute)
+  clear_from = last_out.map(start => start + minutes) else 0
+  if @with_room[inward].last_until(minute - minutes) is some(start) and start >= clear_from {
+    return Step { node: Node { place, minute: start }, cost: minute - start, way: inward }
+  }
+
+  stay = minute - try last_out
+  Step { node: Node { place, minute: clear_from }, cost: stay + minutes, way: outward }
 }
 
-inline fn Planner.consider(edit self, place: Size, minute: Int, cost: Size, way: Size = 0) {
-  if minute < @earliest[place] { return }
-  to = @number_of(Node { place, minute })
+inline fn Planner.consider(edit self, step: Step) {
   _ = @search.relax(graph.Step {
-    to,
-    cost: u32(cost),
-    edge: u32(way),
-    heuristic: @distances[place],
+    to: @number_of(step.node),
+    cost: u32(step.cost),
+    edge: u32(step.way),
+    heuristic: @distances[step.node.place],
   })
 }
 
 // What a step of a path changes. An undone step frees people who had been given it.
 type Move =
-  | wait(Node)
+  | wait(place: Size, from: Size, until: Size)
   | undo_wait(Node)
   | walk(way: Size, start: Size)
   | undo_walk(way: Size, start: Size)
 
-fn move_between(from: Node, to: Node, way: Size) -> Move {
-  if from.place == to.place {
-    if from.minute < to.minute { :wait(from) } else { :undo_wait(to) }
-  } else {
-    if from.minute < to.minute { :walk(way, from.minute) } else { :undo_walk(way, to.minute) }
+fn Planner.moves_along(self, nodes: [Node], ways: [u32]) -> List<Move> {
+  var moves = List<Move>()
+  for i, way in ways {
+    (from, to) = (nodes[i + 1], nodes[i])
+    if from.place == to.place {
+      moves.push(:undo_wait(to))
+    } else if @ways[way].from == from.place {
+      moves.push(:walk(way, from.minute))
+      moves.push(:wait(to.place, from.minute + @ways[way].minutes, to.minute))
+    } else {
+      start = from.minute - @ways[way].minutes
+      moves.push(:undo_walk(way, start))
+      moves.push(:wait(to.place, start, to.minute))
+    }
   }
+
+  moves
 }
 
 // Routes as many people as the path has room for.
@@ -219,7 +248,7 @@ fn Planner.send_along(edit self, path: graph.ShortestPath) {
   nodes = path.nodes.map(number => @node_at(number))
   shelter = nodes[0].place
   home = nodes[nodes.size - 1]
-  moves = List.filled_by(path.edges.size, i => move_between(nodes[i + 1], nodes[i], path.edges[i]))
+  moves = @moves_along(nodes, path.edges)
 
   var people = min(@unrouted[home.place], @room_left(shelter))
   for move in moves {
@@ -227,7 +256,7 @@ fn Planner.send_along(edit self, path: graph.ShortestPath) {
   }
 
   @unrouted[home.place] -= people
-  for minute in 0..home.minute { @staying[minute][home.place] += u32(people) }
+  @make(:wait(home.place, 0, home.minute), people)
   for move in moves { @make(move, people) }
   @staying[@minute][shelter] += u32(people)
   @sheltered += people
@@ -236,7 +265,7 @@ fn Planner.send_along(edit self, path: graph.ShortestPath) {
 
 fn Planner.limit_of(self, move: Move) -> Int? {
   match move {
-    :wait(_) => none
+    :wait(_, _, _) => none
     :undo_wait(node) => Int(@staying[node.minute][node.place])
     :walk(way, start) => @ways[way].capacity - Int(@entering[start][way])
     :undo_walk(way, start) => Int(@entering[start][way])
@@ -245,9 +274,18 @@ fn Planner.limit_of(self, move: Move) -> Int? {
 
 fn Planner.make(edit self, move: Move, people: Size) {
   match move {
-    :wait(node) => @staying[node.minute][node.place] += u32(people)
+    :wait(place, from, until) => {
+      for minute in from..until { @staying[minute][place] += u32(people) }
+    }
     :undo_wait(node) => @staying[node.minute][node.place] -= u32(people)
-    :walk(way, start) => @entering[start][way] += u16(people)
-    :undo_walk(way, start) => @entering[start][way] -= u16(people)
+    :walk(way, start) => @add_walkers(way, start, people)
+    :undo_walk(way, start) => @add_walkers(way, start, -people)
   }
+}
+
+fn Planner.add_walkers(edit self, way: Size, start: Size, change: Int) {
+  people = Int(@entering[start][way]) + change
+  @entering[start][way] = u16(people)
+  @in_use[way].set(start, people > 0)
+  @with_room[way].set(start, people < @ways[way].capacity)
 }

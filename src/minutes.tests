@@ -1,0 +1,19 @@
+type Minute = Int where 0 <= it <= max_minutes
+
+test "it finds what a plain set would, from every minute" (added: List<Minute>, removals: u8) {
+  var minutes = Minutes(), members = Set<Int>()
+  for i, minute in added + [each(0, 63, 64, max_minutes)] {
+    minutes.set(minute, true)
+    members.add(minute)
+    if i < removals % 4 {
+      minutes.set(minute, false)
+      members.swap_remove(minute)
+    }
+  }
+
+  var last: Size? = none
+  for minute in -1..=max_minutes {
+    if members.has(minute) { last = minute }
+    expect minutes.last_until(minute) == last
+  }
+}
