@@ -22,6 +22,14 @@ test "a long walk down a wide lane has no bottleneck, and nor does an empty dril
   expect find(planned(closing(build([], [], [])))) is none
 }
 
+test "what's full but keeps nobody waiting isn't a bottleneck" {
+  // All of a just fit their shelter, or their lane. Only b's long walk holds the drill up.
+  (room, minutes, capacity) = each((10, 1, 50), (99, 8, 10))
+  lanes = [("a", "s", minutes, capacity), ("b", "t", 9, 50), ("s", "t", 30, 50)]
+  scenario = closing(build([("a", 10), ("b", 10)], [("s", room), ("t", 99)], lanes))
+  expect find(planned(scenario)) == Bottlenecks { minute: 8, lanes: [], shelters: [] }
+}
+
 // Makes every lane and shelter huge, apart from the bottlenecks.
 fn enlarge_all_but(bottlenecks: Bottlenecks, scenario: Scenario) -> Scenario {
   places = scenario.neighborhood.places
