@@ -107,3 +107,31 @@ test "it would in a fixed thousand neighborhoods too" {
     expect_each_one_to_matter(random_scenario(u32(seed)), if seed % 2 == 0 { 5 } else { 999 })
   }
 }
+
+// If a place had room for more and that would shelter more, someone is waiting who can get there.
+fn expect_someone_waiting_for_each(scenario: Scenario, deadline: Size) {
+  bottlenecks = find(planned(scenario, deadline)) else return
+  minute = bottlenecks.minute
+  for number, place in scenario.neighborhood.places {
+    would_help = place.room > 0 and effect_of(scenario, minute, :shelter(number), 1) > 0
+    expect bottlenecks.shelters.has(number) == would_help
+  }
+
+  for full in bottlenecks.lanes {
+    expect effect_of(scenario, minute, :shelter(full.from), 1) > 0
+  }
+}
+
+test "a shelter is listed exactly if more room would help, and a lane only with people behind it" (
+  seed: u32,
+  deadline: u8,
+) {
+  expect_someone_waiting_for_each(random_scenario(seed), deadline)
+}
+
+test "that holds in a fixed thousand neighborhoods too" {
+  set_time_limit(120s)
+  for seed in 0..1_000 {
+    expect_someone_waiting_for_each(random_scenario(u32(seed)), if seed % 2 == 0 { 5 } else { 999 })
+  }
+}
