@@ -13,6 +13,18 @@ pub fn Minutes.set(edit self, minute: Size, is_member: Bool) {
   if is_member { @words[minute / 64] |= bit } else { @words[minute / 64] &= ~bit }
 }
 
+// The first member that isn't before `minute`.
+pub fn Minutes.first_from(self, minute: Size) -> Size? {
+  var wanted = every_bit <<% u64(minute % 64)
+  for i in minute / 64..word_count {
+    word = @words[i] & wanted
+    if word != 0 { return 64 * i + word.trailing_zeros() }
+    wanted = every_bit
+  }
+
+  none
+}
+
 // The last member that isn't after `minute`.
 pub fn Minutes.last_until(self, minute: Int) -> Size? {
   if minute < 0 { return none }

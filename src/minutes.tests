@@ -16,4 +16,10 @@ test "it finds what a plain set would, from every minute" (added: List<Minute>, 
     if members.has(minute) { last = minute }
     expect minutes.last_until(minute) == last
   }
+
+  var first: Size? = none
+  for minute in reverse 0..=max_minutes {
+    if members.has(minute) { first = minute }
+    expect minutes.first_from(minute) == first
+  }
 }

@@ -26,8 +26,8 @@ data Node { place: Size, minute: Size }
 // A step of a search, back to `node`. `way` is the one that's walked or undone, if there is one.
 data Step { node: Node, cost: Size, way: Size = 0 }
 
-// The planner's `earliest`, once nobody else could arrive by `minute`. It's a minimum cut: every
-// lane that leads into its skipped nodes from the others is full.
+// Once nobody else could arrive by `minute`, the first minute in which one more person could be at
+// each place. It's a minimum cut: every lane that could take them anywhere sooner is full.
 pub data Cut { minute: Size, earliest: List<Size> }
 
 pub type Planner {
@@ -123,28 +123,67 @@ pub fn Planner.allow_another_minute(edit self) {
 // Does one search's worth of work. Returns false once nobody else can arrive in the time allowed.
 pub fn Planner.route_more(edit self) -> Bool {
   if @is_done() { return false }
-  if @search_back_from(@shelters.filter(shelter => @room_left(shelter) > 0)) is some(path) {
-    @send_along(path)
-    return true
-  }
+  if @route_some() { return true }
 
-  // A new minute has just one way to reopen skipped nodes: someone can now get to a full shelter,
-  // and free one of its earlier arrivals to walk on.
-  if @search_back_from(@shelters.filter(shelter => @may_reopen(shelter))) is none {
-    @cut = Cut { minute: @minute, earliest: @earliest }
-    return false
-  }
+  // A new minute can reopen skipped nodes: someone can now get to a full shelter, and free one of
+  // its earlier arrivals to walk on.
+  @earliest = @find_earliest()
+  if @route_some() { return true }
 
-  for edit minute in @earliest { minute = 0 }
+  @cut = Cut { minute: @minute, earliest: @earliest }
+  false
+}
+
+fn Planner.route_some(edit self) -> Bool {
+  starts = @shelters.filter(shelter => @room_left(shelter) > 0 and @earliest[shelter] <= @minute)
+  path = @search_back_from(starts) else return false
+  @send_along(path)
   true
+}
+
+// For each place, the first minute in which one more person could be there, if need be by taking
+// over from others. If that can't be done in the time allowed, it's the minute after.
+fn Planner.find_earliest(self) -> List<Size> {
+  var earliest = @unrouted.map(people => Size(if people > 0 { 0 } else { @minute + 1 }))
+  var to_visit = Heap<Node>()
+  for place, people in @unrouted {
+    if people > 0 { to_visit.push(Node { place, minute: 0 }, is_sooner) }
+  }
+
+  while to_visit.pop(is_sooner) is some(Node { place, minute }) {
+    if minute > earliest[place] { continue }
+
+    // Whoever was waiting here is free to leave, from when they began to wait.
+    var since = minute
+    while since > 0 and @staying[since - 1][place] > 0 { since -= 1 }
+    earliest[place] = since
+
+    for outward in @ways_from[place] {
+      to = @ways[outward].to
+      if @first_chance(outward, since) is some(arrival) and arrival < earliest[to] {
+        earliest[to] = arrival
+        to_visit.push(Node { place: to, minute: arrival }, is_sooner)
+      }
+    }
+  }
+
+  earliest
+}
+
+fn is_sooner(a: Node, b: Node) -> Bool { a.minute < b.minute }
+
+// The soonest that someone at the near end of `outward` in `minute` could have someone at its far
+// end. They either walk out, or take over from the next people to walk in, who then needn't set
+// off.
+fn Planner.first_chance(self, outward: Size, minute: Size) -> Size? {
+  minutes = @ways[outward].minutes
+  by_walking = @with_room[outward].first_from(minute).map(start => start + minutes)
+  by_taking_over = @in_use[outward ^ 1].first_from(max(minute - minutes, 0)) else return by_walking
+  min(by_taking_over, by_walking else by_taking_over)
 }
 
 fn Planner.room_left(self, shelter: Size) -> Int {
   @scenario.neighborhood.places[shelter].room - Int(@staying[@minute][shelter])
-}
-
-fn Planner.may_reopen(self, shelter: Size) -> Bool {
-  @minute > 0 and @earliest[shelter] == @minute and @staying[@minute - 1][shelter] > 0
 }
 
 fn Planner.number_of(self, node: Node) -> Size { node.minute * @ways_from.size + node.place }
@@ -153,8 +192,7 @@ fn Planner.node_at(self, number: Size) -> Node {
   Node { place: number % @ways_from.size, minute: number / @ways_from.size }
 }
 
-// Returns a path that leads back from one of the shelters to a block with unrouted people. If
-// there's none, later searches skip every node that this one tried.
+// Returns a path that leads back from one of the shelters to a block with unrouted people.
 fn Planner.search_back_from(edit self, shelters: [Size]) -> graph.ShortestPath? {
   starts = shelters.map(place => graph.Step {
     to: @number_of(Node { place, minute: @minute }),
@@ -173,7 +211,6 @@ fn Planner.search_back_from(edit self, shelters: [Size]) -> graph.ShortestPath? 
     @step_back_from(node, untried)
   }
 
-  @earliest = untried
   none
 }
 
