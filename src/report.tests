@@ -51,6 +51,17 @@ test "a shelter with no room isn't listed, and nor are bottlenecks if no minute 
   expect canceled.left_at_home == [BlockCount { block: "a", people: 5 }]
 }
 
+test "a shelter of size 0 is a bottleneck if people have to walk past it" {
+  lanes = [("a", "near", 1, 50), ("a", "far", 9, 50)]
+  report = report_on(closing(build([("a", 10)], [("near", 0), ("far", 99)], lanes)))
+  expect report.bottlenecks == NamedBottlenecks { minute: 8, lanes: [], shelters: ["near"] }
+}
+
+test "those who can only reach a shelter of size 0 are short of room, and not cut off" {
+  expect report_on(closing(build([("a", 10)], [("s", 0)], [("a", "s", 1, 50)]))).stranded_areas
+    == [StrandedArea { blocks: ["a"], stranded: 10, reason: :no_room }]
+}
+
 // Reads a route as a client would, from its names alone.
 fn groups_on(route: Route, neighborhood: Neighborhood) -> List<Group> {
   route.groups.map(departure => {
