@@ -1,6 +1,6 @@
 import ./model { effect_of, most_sheltered }
 import ./neighborhood { BlockEntry, Description, LaneEntry, Neighborhood, ShelterEntry }
-import ./samples { build, closing, planned, random_scenario }
+import ./samples { build, closing, is_drawn_as_shelter, planned, random_scenario }
 import ./scenario { Scenario }
 
 test "the narrowest lane on the way is the bottleneck" {
@@ -35,7 +35,7 @@ fn enlarge_all_but(bottlenecks: Bottlenecks, scenario: Scenario) -> Scenario {
   places = scenario.neighborhood.places
   var description = Description { blocks: [], shelters: [], lanes: [] }
   for number, place in places {
-    if place.room == 0 {
+    if not is_drawn_as_shelter(place) {
       description.blocks.push(BlockEntry { name: place.name, people: place.people })
     } else {
       size = if bottlenecks.shelters.has(number) { place.room } else { 10_000 }
@@ -87,6 +87,7 @@ fn expect_each_one_to_matter(scenario: Scenario, deadline: Size) {
   }
 
   for shelter in bottlenecks.shelters {
+    if scenario.neighborhood.places[shelter].room == 0 { continue }  // It can't be any smaller.
     expect effect_of(scenario, minute, :shelter(shelter), -1) == -1
   }
 
@@ -113,7 +114,7 @@ fn expect_someone_waiting_for_each(scenario: Scenario, deadline: Size) {
   bottlenecks = find(planned(scenario, deadline)) else return
   minute = bottlenecks.minute
   for number, place in scenario.neighborhood.places {
-    would_help = place.room > 0 and effect_of(scenario, minute, :shelter(number), 1) > 0
+    would_help = is_drawn_as_shelter(place) and effect_of(scenario, minute, :shelter(number), 1) > 0
     expect bottlenecks.shelters.has(number) == would_help
   }
 

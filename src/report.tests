@@ -1,6 +1,6 @@
 import ./drill { TimeLimit }
 import ./safety { Group, Leg }
-import ./samples { build, closing, hillside_closing, random_scenario }
+import ./samples { build, closing, hillside_closing, is_drawn_as_shelter, random_scenario }
 
 fn report_on(scenario: Scenario, time_limit: TimeLimit = 999) -> Report {
   Report(drill.route(scenario, time_limit, _ => {}, () => none).conclude())
@@ -42,9 +42,12 @@ test "a report's totals agree with one another" (seed: u32, time_limit: u8) {
   expect report.stranded_areas.sum(area => area.stranded) == last.stranded
 }
 
-test "a shelter with no room isn't listed, and nor are bottlenecks if no minute was planned" {
+test "every shelter is listed, but bottlenecks aren't if no minute was planned" {
   scenario = closing(build([("a", 5)], [("s", 0), ("t", 9)], [("a", "s", 1, 5), ("s", "t", 1, 5)]))
-  expect report_on(scenario).shelters == [ShelterUse { shelter: "t", people: 5, size: 9 }]
+  expect report_on(scenario).shelters == [
+    ShelterUse { shelter: "s", people: 0, size: 0 },
+    ShelterUse { shelter: "t", people: 5, size: 9 },
+  ]
 
   canceled = Report(drill.route(scenario, 999, _ => {}, () => :canceled).conclude())
   expect not json.encode(canceled).contains("bottlenecks")
@@ -104,7 +107,7 @@ test "a report's names lead back to the plan that was checked" (seed: u32, time_
     expect report.shelters
         .filter(entry => entry.shelter == place.name)
         .map(entry => (entry.people, entry.size))
-      == if place.room > 0 { [(arrived, place.room)] } else { [] }
+      == if is_drawn_as_shelter(place) { [(arrived, place.room)] } else { [] }
   }
 }
 
@@ -113,10 +116,29 @@ test "those whom a finished drill leaves at home are in its stranded areas" (see
   for area in report.stranded_areas {
     at_home = report.left_at_home.filter(entry => area.blocks.has(entry.block))
     expect at_home.sum(entry => entry.people) == area.stranded
-    expect (area.reason == :no_room) == report.routes.any(route => area.blocks.has(route.block))
   }
 
   for entry in report.left_at_home {
     expect report.stranded_areas.count(area => area.blocks.has(entry.block)) == 1
+  }
+}
+
+test "an area is short of room exactly if open lanes lead from it to a shelter" {
+  for seed in 0..1_000 {
+    scenario = random_scenario(u32(seed))
+    neighborhood = scenario.neighborhood
+    for area in report_on(scenario).stranded_areas {
+      var reached = Set.of([place_named(area.blocks[0], neighborhood)])
+      for _ in neighborhood.places {
+        for number, lane in neighborhood.lanes {
+          if not scenario.closed.has(number) and (reached.has(lane.from) or reached.has(lane.to)) {
+            reached.extend([lane.from, lane.to])
+          }
+        }
+      }
+
+      expect (area.reason == :no_room)
+        == reached.any(place => is_drawn_as_shelter(neighborhood.places[place]))
+    }
   }
 }

@@ -1,7 +1,7 @@
 // Neighborhoods for the other tests.
 import random
 import ./neighborhood {
-  BlockEntry, Description, LaneEntry, Neighborhood, ShelterEntry, max_minutes,
+  BlockEntry, Description, LaneEntry, Neighborhood, Place, ShelterEntry, max_minutes,
 }
 import ./plan { Plan }
 import ./planner { Planner }
@@ -73,6 +73,9 @@ pub fn random_scenario(seed: u32) -> Scenario {
 
   closing(checked(Description { blocks, shelters, lanes }), closed)
 }
+
+// In a random scenario. This goes by the name, so that it doesn't trust the code under test.
+pub fn is_drawn_as_shelter(place: Place) -> Bool { place.name.starts_with("s") }
 
 fn checked(description: Description) -> Neighborhood {
   Neighborhood(description) catch e { panic("{e.message}") }
