@@ -22,7 +22,7 @@
 - A timeline can lag behind the progress notices, since the plan that ends soonest may have to leave a near shelter to people who come later.
 - In a plan that was cut short, only those who would arrive in the time allowed set off. The rest wait at home.
 - `bottlenecks` is left out if there was nobody to route, or if the call was stopped before its first minute.
-- A shelter of size 0 isn't listed in an answer's `shelters`.
+- A shelter of size 0 is still a shelter. It can be a bottleneck, and those who can reach no other are stranded for `no_room`.
 - Blocks and shelters share one set of names, and lanes have another. Two lanes may join the same places.
 - A lane can't be listed twice in `closed` or `closures`, or be in both.
 - A running call keeps the neighborhood that it began with, and a `load` that's refused keeps the old one.

@@ -32,8 +32,9 @@ pub data Description is Json {
   lanes: List<LaneEntry>,
 }
 
-// A block has no room, and nobody lives at a shelter. People can walk through either.
-pub data Place { name: Text, people: Headcount, room: Headcount }
+// A block has no room, and nobody lives at a shelter. People can walk through either. A shelter may
+// have no room too.
+pub data Place { name: Text, is_shelter: Bool, people: Headcount, room: Headcount }
 pub data Lane { name: Text, from: Size, to: Size, minutes: WalkingTime, capacity: Capacity }
 
 // Elsewhere, places and lanes go by their positions in these lists.
@@ -67,11 +68,13 @@ pub fn Neighborhood.new(description: Description) -> Neighborhood {
 
   places = description.blocks.map(block => Place {
     name: block.name,
+    is_shelter: false,
     people: block.people,
     room: 0,
   })
     + description.shelters.map(shelter => Place {
       name: shelter.name,
+      is_shelter: true,
       people: 0,
       room: shelter.size,
     })
@@ -86,6 +89,7 @@ spec fn has_places_of(neighborhood: Neighborhood, description: Description) -> B
   places = neighborhood.places
   first_shelter = description.blocks.size
   places.size == first_shelter + description.shelters.size
+    and (every i, place in places { place.is_shelter == (i >= first_shelter) })
     and (every i, block in description.blocks {
       places[i].name == block.name and places[i].people == block.people and places[i].room == 0
     })

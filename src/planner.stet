@@ -72,7 +72,7 @@ pub fn Planner.new(scenario: Scenario) -> Planner {
 
   var shelters = List<Size>()
   for number, place in places {
-    if place.room > 0 { shelters.push(number) }
+    if place.is_shelter { shelters.push(number) }
   }
 
   var planner = Planner {

@@ -86,14 +86,18 @@ fn routes(plan: Plan) -> List<Route> {
 }
 
 fn shelter_uses(plan: Plan) -> List<ShelterUse> {
-  var shelters = plan.scenario.neighborhood.places.map(place => ShelterUse {
-    shelter: place.name,
-    people: 0,
-    size: place.room,
-  })
+  places = plan.scenario.neighborhood.places
+  var arrived = List.filled(places.size, 0)
+  for group in plan.groups { arrived[group.shelter()] += group.people }
 
-  for group in plan.groups { shelters[group.shelter()].people += group.people }
-  shelters.filter(shelter => shelter.size > 0)
+  var shelters = List<ShelterUse>()
+  for number, place in places {
+    if place.is_shelter {
+      shelters.push(ShelterUse { shelter: place.name, people: arrived[number], size: place.room })
+    }
+  }
+
+  shelters
 }
 
 fn left_at_home(plan: Plan) -> List<BlockCount> {
@@ -111,7 +115,7 @@ fn stranded_areas(scenario: Scenario) -> List<StrandedArea> {
   scenario.areas().filter(area => area.stranded() > 0).map(area => StrandedArea {
     blocks: area.places.filter(place => places[place].people > 0).map(place => places[place].name),
     stranded: area.stranded(),
-    reason: if area.room == 0 { :no_shelter } else { :no_room },
+    reason: if area.places.any(place => places[place].is_shelter) { :no_room } else { :no_shelter },
   })
 }
 
