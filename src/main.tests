@@ -144,6 +144,16 @@ test "a scenario needs this connection's neighborhood, and names that are in it"
   })
 }
 
+test "a closure that's outside params is refused, and not ignored" with scenarios {
+  with_server(() => {
+    load_hillside("a")
+    misplaced = each(`"closed":["elm-park"]`, `"param":{"closed":["elm-park"]}`)
+    reply = send("a", `{"jsonrpc":"2.0","id":1,"method":"scenario",` + misplaced + "}\n")
+    expect values(reply, "error.code") == ["-32600"]
+    expect values(reply, "id") == ["1"] and reply.lines().size == 1
+  })
+}
+
 test "calls and clients that run at once each get their own answer" with scenarios {
   with_server(() => {
     other = describe([("a", 25)], [("s", 99)], [("a", "s", 3, 10)])
