@@ -20,6 +20,13 @@ test "a line that isn't a request is refused, under its id if it has one" {
   expect answer_to(`{"id":3,"method":"m"}`) is some((some(:number(3)), :invalid_request))
 }
 
+test "no member of a request is ignored, whatever its name" (name: Text, value: Int?) {
+  if ["jsonrpc", "id", "method", "params"].has(name) { return }
+  member = json.quote(name) + ":" + json.encode(value)
+  expect answer_to(`{"jsonrpc":"2.0","id":3,"method":"m",` + member + "}")
+    is some((some(:number(3)), :invalid_request))
+}
+
 test "any bytes are parsed or refused" (line: List<u8>) {
   _ = parse(line) catch _ { return }
 }
