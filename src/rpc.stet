@@ -40,6 +40,11 @@ pub fn parse(line: [u8]) -> Request {
     fail bad_line(id, :invalid_request, `a request needs "jsonrpc":"2.0"`)
   }
 
+  // Otherwise a misspelled "params", or a "closed" that's outside it, would leave a lane open.
+  message.root().deny_unknown_names(["jsonrpc", "id", "method", "params"]) catch _ {
+    fail bad_line(id, :invalid_request, "a request can only have jsonrpc, id, method and params")
+  }
+
   params = message.at("params")
   Request { id, method, params: if params.has_value() { params.json() } else { `{}` } }
 }
