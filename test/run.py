@@ -4,12 +4,14 @@ import collections
 import concurrent.futures
 import json
 import os
+import pathlib
 import random
 import socket
 import subprocess
 import time
 
 PORT = int(os.environ["PORT"])
+EXAMPLE = pathlib.Path(__file__).resolve().parent.parent / "examples/hillside.jsonl"
 
 
 class Client:
@@ -210,6 +212,19 @@ def test_a_client_that_has_finished_sending_is_still_answered():
     client.socket.shutdown(socket.SHUT_WR)
     assert client.result(2)["status"] == "finished"
     assert client.lines.read() == b""
+
+
+def replies_to(text):
+    """Sends the text and closes the sending side, as examples/send.py does."""
+    client = Client()
+    client.socket.sendall(text)
+    client.socket.shutdown(socket.SHUT_WR)
+    return [json.loads(line) for line in client.lines]
+
+
+def test_the_last_request_needs_no_newline():
+    replies = replies_to(EXAMPLE.read_bytes().rstrip())
+    assert sorted(reply["id"] for reply in replies if "result" in reply) == [1, 2, 3]
 
 
 def test_a_line_may_be_a_mebibyte_and_no_more():
