@@ -104,6 +104,13 @@ test "a line that isn't JSON closes the connection" with scenarios {
   })
 }
 
+test "a request that a web page posts isn't obeyed" with scenarios {
+  with_server(() => {
+    reply = write_bytes("a", "POST / HTTP/1.1\r\n\r\n" + call(1, "cancel", `{"id":2}`), 1s)
+    expect reply.is_closed() and not reply.bytes().contains("was_running")
+  })
+}
+
 test "a shutdown doesn't wait for an idle client" with scenarios {
   with_server(() => {
     load_hillside("a")

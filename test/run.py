@@ -227,6 +227,18 @@ def test_the_last_request_needs_no_newline():
     assert sorted(reply["id"] for reply in replies if "result" in reply) == [1, 2, 3]
 
 
+def test_wherever_the_input_ends_every_request_gets_an_answer():
+    text = EXAMPLE.read_bytes()
+    for size in range(len(text) + 1):
+        begun = len(text[:size].splitlines())
+        whole = (text[:size] + text[size:size + 1]).count(b"\n")
+        answers = [reply for reply in replies_to(text[:size]) if "id" in reply]
+        results = sorted(answer["id"] for answer in answers if "result" in answer)
+        assert results == list(range(1, whole + 1)), size
+        errors = [answer["error"]["code"] for answer in answers if "error" in answer]
+        assert errors == [-32700] * (begun - whole), size
+
+
 def test_a_line_may_be_a_mebibyte_and_no_more():
     request = b'{"jsonrpc":"2.0","id":1,"method":"cancel","params":{"id":2}}'
     client = Client()
