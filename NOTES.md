@@ -28,5 +28,5 @@
 - A running call keeps the neighborhood that it began with, and a `load` that's refused keeps the old one.
 - A request without an id gets no answer, even an error. A `load` or `cancel` is still obeyed, but a `scenario` or `compare` isn't run. Blank lines are skipped.
 - A cancel that comes after the last person is routed leaves the scenario finished.
-- A client that closes its sending side still gets its answers. The calls of one that has gone are stopped once a write to it fails.
+- A client that closes its sending side still gets its answers, and its last line needs no newline. The calls of one that has gone are stopped once a write to it fails.
 - A connection is closed after ten minutes with no calls, or after a minute of not reading or of silence partway through a line.

@@ -49,24 +49,36 @@ fn converse(edit connection: listener.Connection) {
     }
 
     input = connection.read_line_or(max_line_size, calls.changed(), calls.has_output) catch e {
+      // The last line needn't end in a newline. If it was cut off, earlier calls are still
+      // answered.
+      if e is :closed {
+        _ = session.handle_line(edit connection, copy connection.buffered())
+      }
+
       if e is :closed | :draining { send_last_answers(edit connection) }
       fail e
     }
 
     line = input else continue
     last_input = Clock.monotonic()
-    if line.trim().is_empty() { continue }
-
-    request = rpc.parse(line) catch bad {
-      send(edit connection, rpc.error_line(bad.id, bad.refusal))
-
-      // This client may be speaking some other protocol.
-      if bad.refusal.problem is :not_json { return }
-      continue
-    }
-
-    if session.answer(request) is some(answer) { send(edit connection, answer) }
+    if session.handle_line(edit connection, line) is :hang_up { return }
   }
+}
+
+type Next = carry_on | hang_up
+
+fn Session.handle_line(edit self, edit connection: listener.Connection, line: [u8]) -> Next {
+  if line.trim().is_empty() { return :carry_on }
+
+  request = rpc.parse(line) catch bad {
+    send(edit connection, rpc.error_line(bad.id, bad.refusal))
+
+    // This client may be speaking some other protocol.
+    return if bad.refusal.problem is :not_json { :hang_up } else { :carry_on }
+  }
+
+  if @answer(request) is some(answer) { send(edit connection, answer) }
+  :carry_on
 }
 
 // A client may be writing a large request just as it's being sent notices.
