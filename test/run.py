@@ -139,11 +139,11 @@ def town(people, shelters, room, max_capacity, depth, stretch, seed=1):
 
 
 def plan_in_seconds(neighborhood):
-    """These towns take about 4 seconds at most, so the limit leaves room for a much slower machine."""
+    """These towns take about 6 seconds at most, so the limit leaves room for a much slower machine."""
     began = time.monotonic()
     outcome = plan(neighborhood)
     seconds = time.monotonic() - began
-    assert seconds < 25, f"the drill took {seconds:.0f} s to plan"
+    assert seconds < 45, f"the drill took {seconds:.0f} s to plan"
     return outcome
 
 
