@@ -6,6 +6,7 @@
 - **Who is stranded?** Those with no open way to a shelter, and those for whom the shelters that they can reach have no room. When room is short, those who can arrive first get it. That's taken to mean that a finished plan leaves nobody at home who could get to a shelter, in the lane room that's left, before someone who is sheltered there. So distance decides, and not need. Is that what the association wants?
 - **Which closure matters most?** The one that strands the most people, and among those, the one whose drill takes longest.
 - **Are a comparison's children calls of their own?** No. They run one at a time under the parent's id, and can only be canceled together.
+- **Should a comparison go on when one child needs too much memory?** Now the whole call gets -32603, with no ranking, and only the `child` notices that were already sent remain. It could list that closure apart and try the rest. It takes a plan with millions of lane entries, such as 100,000 people who each walk 60 lanes.
 
 ## Rules that must always hold
 1. Every person is counted exactly once, in every minute, as waiting, walking, sheltered or stranded.
@@ -29,4 +30,5 @@
 - A request without an id gets no answer, even an error. A `load` or `cancel` is still obeyed, but a `scenario` or `compare` isn't run. Blank lines are skipped.
 - A cancel that comes after the last person is routed leaves the scenario finished.
 - A client that closes its sending side still gets its answers, and its last line needs no newline. The calls of one that has gone are stopped once a write to it fails.
+- A shutdown answers running calls as cut short, but waits only 4 seconds. If very large plans take longer than that to write out, their connection is reset with no answers.
 - A connection is closed after ten minutes with no calls, or after a minute of not reading or of silence partway through a line.
