@@ -37,6 +37,11 @@ pub data Description is Json {
 pub data Place { name: Text, is_shelter: Bool, people: Headcount, room: Headcount }
 pub data Lane { name: Text, from: Size, to: Size, minutes: WalkingTime, capacity: Capacity }
 
+// Returns none if the lane doesn't touch this place.
+pub fn Lane.other_end(self, place: Size) -> Size? {
+  if place == @from { @to } else if place == @to { @from } else { none }
+}
+
 // Elsewhere, places and lanes go by their positions in these lists.
 pub type Neighborhood {
   pub readonly places: List<Place>,
@@ -144,6 +149,10 @@ pub fn Neighborhood.population(self) -> Int { @places.sum(place => place.people)
 
 pub fn Neighborhood.room(self) -> Int { @places.sum(place => place.room) }
 
+pub fn Neighborhood.find_lane(self, name: Str) -> Size {
+  @lane_numbers.get(name) else fail no_such("lane", name)
+}
+
 // Returns the numbers of the named lanes, in the same order.
 pub fn Neighborhood.find_lanes(self, names: [Name]) -> List<Size> {
   claim if succeeds {
@@ -156,7 +165,7 @@ pub fn Neighborhood.find_lanes(self, names: [Name]) -> List<Size> {
       found.has(number) == names[..i].any(earlier => earlier == lane.name)
     }
 
-    lane = @lane_numbers.get(name) else fail no_such("lane", name)
+    lane = @find_lane(name)
     if not found.add(lane) { fail Mistake { message: "lane '{name}' is listed twice" } }
   }
 

@@ -1,5 +1,6 @@
 // Neighborhoods for the other tests.
 import random
+import ./cards { CardEntry }
 import ./neighborhood {
   BlockEntry, Description, LaneEntry, Neighborhood, Place, ShelterEntry, max_minutes,
 }
@@ -37,6 +38,23 @@ pub fn hillside() -> Description {
     [("school", 40), ("park", 100)],
     [("elm", "oak", 1, 10), ("oak", "school", 2, 10), ("elm", "park", 4, 5)],
   )
+}
+
+// The places are a 0, lone 1, shut 2, east 3 and west 4. The last two are equally far from a.
+pub fn crossroads() -> Description {
+  var description = describe(
+    [("a", 4), ("lone", 3)],
+    [("shut", 0), ("east", 10), ("west", 10)],
+    [("a", "shut", 1, 4), ("a", "west", 2, 4), ("a", "east", 2, 2), ("a", "east", 2, 4)],
+  )
+
+  description.lanes[2].name = "a-east-1"
+  description.lanes[3].name = "a-east-2"
+  description
+}
+
+pub fn card(block: Str, shelter: Str, take lanes: List<Text>? = none, start: Int = 0) -> CardEntry {
+  CardEntry { block, shelter, lanes, start }
 }
 
 pub fn closing(take neighborhood: Neighborhood, closed: [Size] = []) -> Scenario {
@@ -77,7 +95,7 @@ pub fn random_scenario(seed: u32) -> Scenario {
 // In a random scenario. This goes by the name, so that it doesn't trust the code under test.
 pub fn is_drawn_as_shelter(place: Place) -> Bool { place.name.starts_with("s") }
 
-fn checked(description: Description) -> Neighborhood {
+pub fn checked(description: Description) -> Neighborhood {
   Neighborhood(description) catch e { panic("{e.message}") }
 }
 

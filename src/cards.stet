@@ -1,0 +1,100 @@
+// The cards that are handed out, one to a block: as a client writes them, and once they're checked
+// and filled in.
+import json { Json }
+import ./neighborhood { Mistake, Neighborhood, max_minutes }
+import ./scenario { Scenario }
+import ./signposts { Signpost }
+
+pub type StartMinute = Int where 0 <= it <= max_minutes
+
+// These are any text, and not Names, so that the refusal of a bad one can name the card's block.
+pub data CardEntry is Json {
+  block: Text,
+  shelter: Text,
+  lanes: List<Text>?,
+  start: StartMinute = 0,
+}
+
+pub data Card { shelter: Size, lanes: List<Size>, start: StartMinute }
+
+// Each place's card. Shelters have none, and nor do blocks that can't reach any room.
+pub type Cards = Frozen<List<Card?>>
+
+// Cards are written before anyone knows which lanes will be closed, so this takes no scenario.
+pub fn fill_in(neighborhood: Frozen<Neighborhood>, entries: [CardEntry]) -> Cards {
+  places = neighborhood.places
+  var guide = Guide { all_open: Scenario { neighborhood, closed: Set() } }
+  var cards = List<Card?>.filled(places.size, none)
+  for entry in entries {
+    block = places.find_where(place => not place.is_shelter and place.name == entry.block)
+      else fail entry.mistake("there's no such block")
+    if cards[block] is not none { fail entry.mistake("the block already has a card") }
+    cards[block] = guide.read(block, entry)
+  }
+
+  with_room =
+    List.filled_by(places.size, place => Size(place)).filter(place => places[place].room > 0)
+  nearest = signposts.toward(guide.all_open, with_room)
+  for block, place in places {
+    if not place.is_shelter and cards[block] is none and nearest[block] is some(signpost) {
+      lanes = follow(neighborhood, nearest, block)
+      cards[block] = Card { shelter: signpost.shelter, lanes, start: 0 }
+    }
+  }
+
+  Frozen.of(cards)
+}
+
+fn CardEntry.mistake(self, problem: Str) -> Mistake {
+  Mistake { message: "the card for '{@block}' is wrong: {problem}" }
+}
+
+// Many cards may name one shelter, so its signposts are only worked out once.
+type Guide { all_open: Scenario, toward_shelter: Map<Size, List<Signpost?>> = Map() }
+
+fn Guide.read(edit self, block: Size, entry: CardEntry) -> Card {
+  neighborhood = @all_open.neighborhood
+  shelter = neighborhood.places.find_where(
+    place => place.is_shelter and place.name == entry.shelter
+  ) else fail entry.mistake("no shelter is named '{entry.shelter}'")
+  if entry.lanes is some(names) {
+    lanes = read_walk(neighborhood, block, shelter, names) catch e { fail entry.mistake(e.message) }
+    return Card { shelter, lanes, start: entry.start }
+  }
+
+  toward = @toward_shelter.get_or_insert_by(shelter, () => signposts.toward(@all_open, [shelter]))
+  if toward[block] is none { fail entry.mistake("no walk leads to '{entry.shelter}'") }
+  Card { shelter, lanes: follow(neighborhood, toward, block), start: entry.start }
+}
+
+fn read_walk(neighborhood: Neighborhood, block: Size, shelter: Size, names: [Text]) -> List<Size> {
+  places = neighborhood.places
+  var lanes = List<Size>(), place = block, visited = Set.of([block])
+  for name in names {
+    lane = neighborhood.find_lane(name)
+    place = neighborhood.lanes[lane].other_end(place)
+      else fail Mistake { message: "lane '{name}' doesn't start at '{places[place].name}'" }
+    if not visited.add(place) {
+      fail Mistake { message: "it visits '{places[place].name}' twice" }
+    }
+
+    lanes.push(lane)
+  }
+
+  if place != shelter {
+    fail Mistake { message: "its lanes don't lead to '{places[shelter].name}'" }
+  }
+
+  lanes
+}
+
+// The lanes that the signposts lead along from a block.
+fn follow(neighborhood: Neighborhood, toward: [Signpost?], block: Size) -> List<Size> {
+  var lanes = List<Size>(), place = block
+  while toward[place]?.lane is some(lane) {
+    lanes.push(lane)
+    place = neighborhood.lanes[lane].other_end(place) else panic("a signpost's lane is elsewhere")
+  }
+
+  lanes
+}
