@@ -1,6 +1,6 @@
 // Neighborhoods for the other tests.
 import random
-import ./cards { CardEntry }
+import ./cards { CardEntry, Cards }
 import ./neighborhood {
   BlockEntry, Description, LaneEntry, Neighborhood, Place, ShelterEntry, max_minutes,
 }
@@ -55,6 +55,10 @@ pub fn crossroads() -> Description {
 
 pub fn card(block: Str, shelter: Str, take lanes: List<Text>? = none, start: Int = 0) -> CardEntry {
   CardEntry { block, shelter, lanes, start }
+}
+
+pub fn cards_for(scenario: Scenario, entries: [CardEntry] = []) -> Cards {
+  cards.fill_in(scenario.neighborhood, entries) catch e { panic("{e.message}") }
 }
 
 pub fn closing(take neighborhood: Neighborhood, closed: [Size] = []) -> Scenario {
