@@ -68,6 +68,16 @@ pub fn Crowd.can_act(self, number: Size) -> Bool {
   not party.is_settled() and party.since <= @minute
 }
 
+// The parties that start in this minute, or come out of a lane.
+pub fn Crowd.newcomers(self) -> List<Size> {
+  var numbers = List<Size>()
+  for number, party in @parties {
+    if party.since == @minute and not party.is_settled() { numbers.push(number) }
+  }
+
+  numbers
+}
+
 pub fn Crowd.room_at(self, place: Size) -> Size {
   @scenario.neighborhood.places[place].room - @guests[place]
 }

@@ -1,0 +1,121 @@
+// Plays out what people do with their cards, a minute at a time. NOTES.md has each minute's steps.
+import ./cards { Cards }
+import ./crowd { Crowd }
+import ./drill { CutShort, Finished, Outcome, Progress, StopReason, TimeLimit }
+import ./plan { Census }
+import ./scenario { Scenario }
+import ./signposts { Signpost }
+
+pub type Rehearsal {
+  pub readonly outcome: Outcome,
+  pub readonly crowd: Crowd,
+  pub readonly timeline: List<Census>,
+  // For each lane, one for each person whom it kept waiting in each minute.
+  pub readonly minutes_lost: List<Size>,
+}
+
+// `announce` is called after each minute, and `interruption` is asked before the next.
+pub fn run(
+  scenario: Scenario,
+  cards: Cards,
+  time_limit: TimeLimit,
+  announce: fn(Progress),
+  interruption: fn() -> StopReason?,
+) -> Rehearsal {
+  var crowd = Crowd(scenario, cards), marshal = Marshal(scenario), timeline = List<Census>()
+  loop {
+    marshal.play_minute(edit crowd)
+    census = crowd.census()
+    timeline.push(census)
+
+    Census { minute, sheltered, stranded, .. } = census
+    remaining = census.waiting + census.walking
+    announce(Progress { minute, sheltered, remaining, stranded })
+    outcome: Outcome = if remaining == 0 {
+      // Only a bug in the signposts could strand someone who can still reach room.
+      if stranded != scenario.stranded() { panic("the rehearsal stranded the wrong number") }
+      :finished(Finished { minutes: minute, sheltered, stranded })
+    } else {
+      stop_reason: StopReason? = if minute == time_limit { :out_of_time } else { interruption() }
+      reason = stop_reason else {
+        crowd.begin_next_minute()
+        continue
+      }
+
+      :cut_short(CutShort {
+        reason,
+        minutes_planned: minute,
+        sheltered,
+        waiting: remaining,
+        stranded,
+      })
+    }
+
+    return Rehearsal { outcome, crowd, timeline, minutes_lost: marshal.minutes_lost }
+  }
+}
+
+// Decides who goes first, and which way the diverted go.
+type Marshal {
+  // The parties that are waiting for a lane, wherever they are, in the order that they may go.
+  line: List<Size> = [],
+  // The signposts lead to these shelters.
+  with_room: List<Size> = [],
+  signposts: List<Signpost?>,
+  minutes_lost: List<Size>,
+}
+
+fn Marshal.new(scenario: Scenario) -> Marshal {
+  Marshal {
+    signposts: List.filled(scenario.neighborhood.places.size, none),
+    minutes_lost: List.filled(scenario.neighborhood.lanes.size, 0),
+  }
+}
+
+fn Marshal.play_minute(edit self, edit crowd: Crowd) {
+  // Closures don't change and shelters never empty, so the first two steps can only affect those
+  // who have just reached a place.
+  var newcomers = crowd.newcomers()
+  for party in newcomers { crowd.divert_if_blocked(party) }
+  put_in_order(edit newcomers, crowd)
+  for party in newcomers { crowd.seek_shelter(party) }
+
+  // Those who were turned away have lost the precedence of a card.
+  newcomers.retain(party => crowd.can_act(party))
+  put_in_order(edit newcomers, crowd)
+  @line.append(newcomers)
+
+  @update_signposts(crowd)
+  var still_waiting = List<Size>()
+  for party in @line {
+    lane = crowd.next_on_card(party) else @signposts[crowd.parties[party].place]?.lane else {
+      crowd.strand(party)
+      continue
+    }
+
+    waiting = crowd.enter(party, lane)
+    @minutes_lost[lane] += waiting
+    if waiting > 0 { still_waiting.push(party) }
+  }
+
+  @line = still_waiting
+}
+
+// Orders parties that reached their places in the same minute. The last tie, between a lane's two
+// ends, can't arise: one block's card never takes a lane both ways, and nor do the signposts.
+fn put_in_order(edit parties: List<Size>, crowd: Crowd) {
+  parties.sort_by_int(number => {
+    party = crowd.parties[number]
+    2 * party.home + if party.is_diverted { 1 } else { 0 }
+  })
+}
+
+fn Marshal.update_signposts(edit self, crowd: Crowd) {
+  with_room = List
+    .filled_by(crowd.guests.size, place => Size(place))
+    .filter(place => crowd.room_at(place) > 0)
+  if with_room != @with_room {
+    @signposts = signposts.toward(crowd.scenario, with_room)
+    @with_room = with_room
+  }
+}
