@@ -53,7 +53,7 @@ pub fn Report.new(drill: Drill) -> Report {
   Report {
     outcome: drill.outcome,
     routes: routes(plan),
-    shelters: shelter_uses(plan),
+    shelters: shelter_uses(plan.scenario.neighborhood, arrivals(plan)),
     left_at_home: left_at_home(plan),
     stranded_areas: stranded_areas(plan.scenario),
     bottlenecks: drill.bottlenecks.map(
@@ -85,13 +85,16 @@ fn routes(plan: Plan) -> List<Route> {
   routes.values()
 }
 
-fn shelter_uses(plan: Plan) -> List<ShelterUse> {
-  places = plan.scenario.neighborhood.places
-  var arrived = List.filled(places.size, 0)
+fn arrivals(plan: Plan) -> List<Size> {
+  var arrived = List<Size>.filled(plan.scenario.neighborhood.places.size, 0)
   for group in plan.groups { arrived[group.shelter()] += group.people }
+  arrived
+}
 
+// `arrived` has the people who are sheltered at each place.
+pub fn shelter_uses(neighborhood: Neighborhood, arrived: [Size]) -> List<ShelterUse> {
   var shelters = List<ShelterUse>()
-  for number, place in places {
+  for number, place in neighborhood.places {
     if place.is_shelter {
       shelters.push(ShelterUse { shelter: place.name, people: arrived[number], size: place.room })
     }
