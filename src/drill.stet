@@ -27,7 +27,7 @@ pub data CutShort {
 pub type Outcome = finished(Finished) | cut_short(CutShort)
 pub Outcome is Json { tag = :member("status") }
 
-// `sheltered` is the most that any plan could shelter by this minute.
+// While planning, `sheltered` is the most that any plan could shelter by this minute.
 pub data Progress { minute: Size, sheltered: Size, remaining: Size, stranded: Size }
 
 pub type Drill {

@@ -5,9 +5,12 @@ import json { Json, RawJson }
 import tasks
 import server/listener
 import ./calls
+import ./cards { CardEntry, Cards }
 import ./comparison
 import ./drill { Outcome, Progress, Routed, StopReason, TimeLimit }
 import ./neighborhood { Mistake, Name, Neighborhood, max_minutes }
+import ./rehearsal { Rehearsal }
+import ./rehearsal_report { RehearsalReport }
 import ./report { Report }
 import ./rpc { Id, Refusal }
 import ./scenario { Scenario }
@@ -21,6 +24,8 @@ pub data Params is Json {
   progress_every: TimeLimit = 1,
 }
 
+pub data RehearseParams is Json { cards: List<CardEntry> = [], common: format.Flat<Params> }
+
 // If `closures` is left out, every lane that's open is tried.
 pub data CompareParams is Json { closures: List<Name>?, common: format.Flat<Params> }
 
@@ -31,6 +36,8 @@ pub data Job {
   id: Id,
   work: Work,
   scenario: Scenario,
+  // With cards, each scenario is rehearsed. Without them, it's planned.
+  cards: Cards? = none,
   time_limit: TimeLimit,
   progress_every: TimeLimit,
 }
@@ -51,6 +58,16 @@ pub fn for_scenario(id: Id, neighborhood: Frozen<Neighborhood>, params: Params) 
     time_limit: params.max_minutes,
     progress_every: params.progress_every,
   }
+}
+
+pub fn for_rehearsal(id: Id, neighborhood: Frozen<Neighborhood>, params: RehearseParams) -> Job {
+  // It rehearses the scenario with the same parameters.
+  claim if succeeds {
+    identical(result.scenario, for_scenario(id, neighborhood, params.common.value).scenario)
+  }
+
+  job = for_scenario(id, neighborhood, params.common.value)
+  Job { ..job, cards: cards.fill_in(neighborhood, params.cards) }
 }
 
 pub fn for_comparison(id: Id, neighborhood: Frozen<Neighborhood>, params: CompareParams) -> Job {
@@ -126,6 +143,11 @@ fn Job.result(self) -> RawJson {
 
 // Writing out a large plan can take seconds, so a helper thread does that.
 fn Job.report(self) -> RawJson {
+  if @cards is some(cards) {
+    rehearsed = @rehearse(@scenario, cards, none)
+    return cores.compute(() => json.encode_raw(RehearsalReport(rehearsed))) else fail Abandoned {}
+  }
+
   routed = @route(@scenario, none)
   cores.compute(() => json.encode_raw(Report(routed.conclude()))) else fail Abandoned {}
 }
@@ -143,6 +165,16 @@ fn Job.run_child(self, scenario: Scenario, closure: Size?) -> Outcome {
 fn Job.route(self, scenario: Scenario, closure: Size?) -> Routed {
   drill.route(
     scenario,
+    @time_limit,
+    progress => @announce(closure, progress),
+    () => @interruption(),
+  )
+}
+
+fn Job.rehearse(self, scenario: Scenario, cards: Cards, closure: Size?) -> Rehearsal {
+  rehearsal.run(
+    scenario,
+    cards,
     @time_limit,
     progress => @announce(closure, progress),
     () => @interruption(),

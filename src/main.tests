@@ -5,7 +5,7 @@ import tasks
 import server/scenarios { checkpoint, close, send_sigterm, wait, write_bytes, write_bytes_until }
 import ./comparison { Comparison }
 import ./neighborhood { Description, LaneEntry }
-import ./samples { describe, hillside }
+import ./samples { crossroads, describe, hillside }
 
 fn with_server(scene: fn()) {
   scenarios.run(main, settings: ["--listen", "127.0.0.1:8090"], scene)
@@ -232,7 +232,8 @@ test "a client that stops reading, or leaves, holds up nobody else" with scenari
 
 test "a shutdown answers a running call as cut short" with scenarios {
   with_server(() => {
-    first = start_slow_calls("a", [1, 2, 3].map(id => call(id, "scenario", `{}`)).join(""))
+    method = each("scenario", "rehearse")
+    first = start_slow_calls("a", [1, 2, 3].map(id => call(id, method, `{}`)).join(""))
     since = checkpoint()
     (_, rest) = tasks.all(send_sigterm, () => {
       wait(100ms)
@@ -337,7 +338,7 @@ test "without an id, a load is obeyed in silence, and a drill isn't run" with sc
   with_server(() => {
     expect send("a", notification("load", json.encode(hillside()))) == ""
     expect send("a", notification("load", `{}`)) == ""
-    expect send("a", notification(each("scenario", "compare"), `{}`)) == ""
+    expect send("a", notification(each("scenario", "rehearse", "compare"), `{}`)) == ""
     expect values(send("a", call(1, "scenario", `{}`)), "result.outcome") == [finished(5, 50, 0)]
   })
 }
@@ -391,5 +392,109 @@ test "however a cancel races with comparisons, it only stops its own" with scena
     }
 
     expect send("client-0", "") == ""
+  })
+}
+
+test "a rehearsal counts everyone in each minute, and then answers" with scenarios {
+  with_server(() => {
+    _ = send("a", call(0, "load", json.encode(crossroads())))
+    lines = send("a", `{"jsonrpc":"2.0","id":1,"method":"rehearse"}` + "\n")
+    expect values(lines, "params") == [
+      `{"id":1,"minute":0,"sheltered":0,"remaining":4,"stranded":3}`,
+      `{"id":1,"minute":1,"sheltered":0,"remaining":4,"stranded":3}`,
+      `{"id":1,"minute":2,"sheltered":2,"remaining":2,"stranded":3}`,
+      `{"id":1,"minute":3,"sheltered":4,"remaining":0,"stranded":3}`,
+    ]
+
+    expect answer_to(1, lines) + "\n" == result(
+      1,
+      [
+        `{"outcome":` + finished(3, 4, 3),
+        `,"cards":[{"block":"a","shelter":"east","lanes":["a-east-1"],"start":0}]`,
+        `,"blocks":[{"block":"a","sheltered":4,"stranded":0,"diverted":0,"last_arrival":3},`,
+        `{"block":"lone","sheltered":0,"stranded":3,"diverted":0}]`,
+        `,"queues":[{"lane":"a-east-1","minutes_lost":2}]`,
+        `,"shelters":[{"shelter":"shut","people":0,"size":0},`,
+        `{"shelter":"east","people":4,"size":10},{"shelter":"west","people":0,"size":10}]`,
+        `,"timeline":[{"minute":0,"waiting":2,"walking":2,"sheltered":0,"stranded":3},`,
+        `{"minute":1,"waiting":0,"walking":4,"sheltered":0,"stranded":3},`,
+        `{"minute":2,"waiting":0,"walking":2,"sheltered":2,"stranded":3},`,
+        `{"minute":3,"waiting":0,"walking":0,"sheltered":4,"stranded":3}]}`,
+      ].join(""),
+    )
+  })
+}
+
+const better_cards =
+  `"cards":[{"block":"elm","shelter":"park"},{"block":"oak","shelter":"school","start":3}]`
+
+test "a rehearsal takes cards, and a scenario's parameters" with scenarios {
+  with_server(() => {
+    expect send("a", call(1, "rehearse", `{}`)) == refusal(1, -32001, "load a neighborhood first")
+    load_hillside("a")
+    better = send("a", call(1, "rehearse", "\{{better_cards}}"))
+    expect values(better, "result.outcome") == [finished(9, 50, 0)]
+
+    blocked = send("a", call(1, "rehearse", `{"closed":["oak-school"],"progress_every":8}`))
+    expect values(blocked, "params.minute") == ["0", "8", "16"]
+    expect values(blocked, "result.outcome") == [finished(17, 50, 0)]
+    expect values(send("a", call(1, "rehearse", `{"max_minutes":10}`)), "result.outcome") == [
+      `{"status":"cut_short","reason":"out_of_time","minutes_planned":10,`
+        + `"sheltered":40,"waiting":10,"stranded":0}`,
+    ]
+  })
+}
+
+test "a bad card is refused, with its block's name" with scenarios {
+  with_server(() => {
+    load_hillside("a")
+    cards = each(
+      `{"block":"elm","shelter":"park"},{"block":"elm","shelter":"school"}`,
+      `{"block":"elm","shelter":"school","lanes":["elm-park"]}`,
+      `{"block":"elm","shelter":"park","lanes":["elm-oak","elm-oak","elm-park"]}`,
+      `{"block":"elm","shelter":"park","lanes":[]}`,
+      `{"block":"elm","shelter":"oak"}`,
+    )
+
+    reply = send("a", call(1, "rehearse", `{"cards":[` + cards + "]}"))
+    expect values(reply, "error.code") == ["-32602"] and reply.lines().size == 1
+    expect reply.contains("the card for 'elm'")
+  })
+}
+
+test "nothing in a card is ignored, and nor are cards that are given to a scenario" with scenarios {
+  with_server(() => {
+    load_hillside("a")
+    request = each(
+      call(1, "rehearse", `{"card":[]}`),
+      call(1, "rehearse", `{"cards":[{"block":"elm","shelter":"park","lane":["elm-park"]}]}`),
+      call(1, "rehearse", `{"cards":[{"block":"elm","shelter":"park","start":1441}]}`),
+      call(1, "rehearse", `{"cards":[{"block":"elm","shelter":"park","start":-1}]}`),
+      call(1, "scenario", `{"cards":[]}`),
+    )
+
+    expect values(send("a", request), "error.code") == ["-32602"]
+  })
+}
+
+test "rehearsals and scenarios share a connection's eight calls" with scenarios {
+  with_server(() => {
+    _ = send("a", call(0, "load", json.encode(slow_drill())))
+    requests =
+      List.filled_by(9, i => call(i, if i % 2 == 0 { "rehearse" } else { "scenario" }, `{}`))
+    lines = send_until_answered("a", requests.join(""), 9)
+    expect values(answer_to(8, lines), "error.code") == ["-32002"]
+    expect values(lines, "result.outcome") == List.filled(8, finished(1_400, 3, 0))
+  })
+}
+
+test "a cancel stops its own rehearsal partway, and no other" with scenarios {
+  with_server(() => {
+    var lines = start_slow_calls("a", call(1, "rehearse", `{}`) + call(2, "rehearse", `{}`))
+    lines += send_until_answered("a", call(3, "cancel", `{"id":1}`), 3)
+    canceled = answer_to(1, lines)
+    expect values(canceled, "result.outcome.reason") == [`"canceled"`]
+    expect values(canceled, "result.outcome.waiting") == ["3"]
+    expect values(answer_to(2, lines), "result.outcome") == [finished(1_400, 3, 0)]
   })
 }

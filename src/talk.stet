@@ -129,6 +129,12 @@ fn Session.obey(edit self, request: Request) -> RawJson? {
       calls.start(jobs.for_scenario(try request.id, @loaded(), request.read_params<jobs.Params>()))
       none
     }
+    "rehearse" => {
+      calls.start(
+        jobs.for_rehearsal(try request.id, @loaded(), request.read_params<jobs.RehearseParams>())
+      )
+      none
+    }
     "compare" => {
       calls.start(
         jobs.for_comparison(try request.id, @loaded(), request.read_params<jobs.CompareParams>())
