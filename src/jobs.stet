@@ -26,8 +26,13 @@ pub data Params is Json {
 
 pub data RehearseParams is Json { cards: List<CardEntry> = [], common: format.Flat<Params> }
 
-// If `closures` is left out, every lane that's open is tried.
-pub data CompareParams is Json { closures: List<Name>?, common: format.Flat<Params> }
+// If `closures` is left out, every lane that's open is tried. If `cards` is, the children are
+// planned.
+pub data CompareParams is Json {
+  closures: List<Name>?,
+  cards: List<CardEntry>?,
+  common: format.Flat<Params>,
+}
 
 pub type Work = one_scenario | compare(closures: List<Size>)
 
@@ -100,7 +105,13 @@ pub fn for_comparison(id: Id, neighborhood: Frozen<Neighborhood>, params: Compar
     fail Mistake { message: "lane '{neighborhood.lanes[lane].name}' is already closed" }
   }
 
-  Job { ..baseline, work: :compare(closures) }
+  filled_in: Cards? = if params.cards is some(given) {
+    cards.fill_in(neighborhood, given)
+  } else {
+    none
+  }
+
+  Job { ..baseline, work: :compare(closures), cards: filled_in }
 }
 
 // Runs the connection's jobs side by side until it ends. `calls.start` limits their number.
@@ -156,8 +167,13 @@ fn Job.report(self) -> RawJson {
 fn Job.run_child(self, scenario: Scenario, closure: Size?) -> Outcome {
   claim if succeeds { drill.is_true_of(result, scenario) }
 
-  routed = @route(scenario, closure)
-  outcome = cores.compute(() => routed.conclude().outcome) else fail Abandoned {}
+  outcome = if @cards is some(cards) {
+    @rehearse(scenario, cards, closure).outcome
+  } else {
+    routed = @route(scenario, closure)
+    cores.compute(() => routed.conclude().outcome) else fail Abandoned {}
+  }
+
   calls.post_notice(rpc.notice_line("child", @notice(closure).put("outcome", outcome)))
   outcome
 }

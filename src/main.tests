@@ -282,7 +282,8 @@ test "a comparison tries the lanes that it's given, or else the open ones" with 
 
 test "canceling a comparison stops its running child, and starts no other" with scenarios {
   with_server(() => {
-    var lines = start_slow_calls("a", call(1, "compare", `{}`) + call(2, "compare", `{}`))
+    params = each(`{}`, `{"cards":[]}`)
+    var lines = start_slow_calls("a", call(1, "compare", params) + call(2, "compare", params))
     lines += send_until_answered(
       "a",
       `{"jsonrpc":"2.0","method":"cancel","params":{"id":1}}` + "\n",
@@ -456,7 +457,7 @@ test "a bad card is refused, with its block's name" with scenarios {
       `{"block":"elm","shelter":"oak"}`,
     )
 
-    reply = send("a", call(1, "rehearse", `{"cards":[` + cards + "]}"))
+    reply = send("a", call(1, each("rehearse", "compare"), `{"cards":[` + cards + "]}"))
     expect values(reply, "error.code") == ["-32602"] and reply.lines().size == 1
     expect reply.contains("the card for 'elm'")
   })
@@ -496,5 +497,55 @@ test "a cancel stops its own rehearsal partway, and no other" with scenarios {
     expect values(canceled, "result.outcome.reason") == [`"canceled"`]
     expect values(canceled, "result.outcome.waiting") == ["3"]
     expect values(answer_to(2, lines), "result.outcome") == [finished(1_400, 3, 0)]
+  })
+}
+
+test "a comparison with cards rehearses them in every child" with scenarios {
+  with_server(() => {
+    load_hillside("a")
+    lines = send("a", call(1, "compare", "\{{better_cards}}"))
+    expect values(lines, "result.status") == [`"finished"`]
+    expect values(lines, "result.baseline") == [finished(9, 50, 0)]
+    expect values(lines, "result.ranking") == [
+      `[{"rank":1,"lane":"elm-park","minutes":7,"sheltered":40,"stranded":10},`
+        + `{"rank":2,"lane":"oak-school","minutes":13,"sheltered":50,"stranded":0},`
+        + `{"rank":3,"lane":"elm-oak","minutes":9,"sheltered":50,"stranded":0}]`,
+    ]
+
+    // Minutes 0 to 7 are each announced, and then the child's outcome is.
+    expect values(lines, "params.lane").count(lane => lane == `"elm-park"`) == 9
+  })
+}
+
+test "a child whose rehearsal runs out of time isn't ranked" with scenarios {
+  with_server(() => {
+    load_hillside("a")
+    lines = send("a", call(1, "compare", `{"max_minutes":12,` + better_cards + "}"))
+    answer = json.parse(answer_to(1, lines)).at("result").decode<Comparison>()
+    expect answer.status == :cut_short
+    expect answer.ranking.map(entry => "{entry.rank} {entry.lane}") == ["1 elm-park", "2 elm-oak"]
+    expect values(lines, "result.cut_short") == [
+      `[{"lane":"oak-school","outcome":{"status":"cut_short","reason":"out_of_time",`
+        + `"minutes_planned":12,"sheltered":45,"waiting":5,"stranded":0}}]`,
+    ]
+  })
+}
+
+test "an empty list of cards is rehearsed too, beside calls that are planned" with scenarios {
+  with_server(() => {
+    requests = call(0, "load", json.encode(hillside()))
+      + call(1, "compare", `{"cards":[]}`)
+      + call(2, "compare", `{}`)
+      + call(3, "rehearse", "\{{better_cards}}")
+      + call(4, "load", json.encode(crossroads()))
+    replies = simulate(
+      only: [],
+      () => tasks.map_index(2, i => send_until_answered("client-{i}", requests, 5)),
+    )
+    for lines in replies {
+      expect values(answer_to(1, lines), "result.baseline") == [finished(14, 50, 0)]
+      expect values(answer_to(2, lines), "result.baseline") == [finished(5, 50, 0)]
+      expect values(answer_to(3, lines), "result.outcome") == [finished(9, 50, 0)]
+    }
   })
 }
