@@ -2,6 +2,7 @@
 """Drives the built server over real sockets, and replays its plans from the JSON alone."""
 import collections
 import concurrent.futures
+import contextlib
 import json
 import os
 import pathlib
@@ -279,21 +280,31 @@ def stop_during_a_call(server):
     assert server.wait(10) == 0
 
 
-def main():
+@contextlib.contextmanager
+def running_server():
     command = [os.environ["PROGRAM"], "--listen", f"127.0.0.1:{PORT}"]
     server = subprocess.Popen(command, stdout=subprocess.PIPE)
     try:
         assert server.stdout.readline().startswith(b"listening")
-        for name, test in list(globals().items()):
-            if name.startswith("test_"):
-                began = time.monotonic()
-                test()
-                print(f"{name}: {time.monotonic() - began:.1f} s", flush=True)
+        yield server
+    finally:
+        server.kill()
+
+
+def run_tests(names):
+    for name, test in list(names.items()):
+        if name.startswith("test_"):
+            began = time.monotonic()
+            test()
+            print(f"{name}: {time.monotonic() - began:.1f} s", flush=True)
+
+
+def main():
+    with running_server() as server:
+        run_tests(globals())
         if os.path.exists("/proc/self/stat"):
             leave_during_a_call(server)
         stop_during_a_call(server)
-    finally:
-        server.kill()
 
 
 if __name__ == "__main__":
