@@ -49,6 +49,7 @@ pub type Neighborhood {
   lane_numbers: Map<Text, Size>,
 }
   claim every lane in @lanes { lane.from < @places.size and lane.to < @places.size }
+  claim every place in @places { place.people == 0 or place.room == 0 }
   claim is_numbering(@lane_numbers, @lanes.map(lane => lane.name))
 
 // Each name leads to its own position, so no two are the same.

@@ -36,7 +36,7 @@ pub spec fn entering(groups: [Group], lane: Size, minute: Size) -> Int {
   groups.sum(group => entering_by(group.legs, group.people, lane, minute))
 }
 
-spec fn entering_by(legs: [Leg], people: Size, lane: Size, minute: Size) -> Int {
+pub spec fn entering_by(legs: [Leg], people: Size, lane: Size, minute: Size) -> Int {
   legs.sum(leg => if leg.lane == lane and leg.start == minute { people } else { 0 })
 }
 
