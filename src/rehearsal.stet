@@ -1,9 +1,10 @@
 // Plays out what people do with their cards, a minute at a time. NOTES.md has each minute's steps.
 import ./cards { Cards }
-import ./crowd { Crowd }
+import ./ceiling { population }
+import ./crowd { Crowd, people_at }
 import ./drill { CutShort, Finished, Outcome, Progress, StopReason, TimeLimit }
 import ./plan { Census }
-import ./scenario { Scenario }
+import ./scenario { Scenario, strands }
 import ./signposts { Signpost }
 
 pub type Rehearsal {
@@ -12,6 +13,44 @@ pub type Rehearsal {
   pub readonly timeline: List<Census>,
   // For each lane, one for each person whom it kept waiting in each minute.
   pub readonly minutes_lost: List<Size>,
+}
+  claim describes(@outcome, @crowd)
+  claim @timeline.size == @crowd.minute + 1
+  claim every minute, census in @timeline { counts_everyone(census, minute, @crowd.scenario) }
+
+// The outcome's figures are this crowd's, and count everyone once. It's finished exactly when
+// they're all sheltered or stranded, and then it strands only those whom no plan could shelter.
+spec fn describes(outcome: Outcome, crowd: Crowd) -> Bool {
+  sheltered = people_at(crowd.parties, :sheltered)
+  stranded = people_at(crowd.parties, :stranded)
+  waiting = population(crowd.scenario) - sheltered - stranded
+  match outcome {
+    :finished(whole) => whole.minutes == crowd.minute
+      and whole.sheltered == sheltered
+      and whole.stranded == stranded
+      and waiting == 0
+      and strands(crowd.scenario, stranded)
+    :cut_short(part) => part.minutes_planned == crowd.minute
+      and part.sheltered == sheltered
+      and part.stranded == stranded
+      and part.waiting == waiting
+      and waiting > 0
+  }
+}
+
+spec fn counts_everyone(census: Census, minute: Int, scenario: Scenario) -> Bool {
+  census.minute == minute
+    and census.waiting + census.walking + census.sheltered + census.stranded == population(scenario)
+}
+
+// All that an outcome says of its scenario and cards, once the crowd behind it has been dropped.
+pub spec fn is_true_of(outcome: Outcome, scenario: Scenario, cards: Cards) -> Bool {
+  opaque
+  any crowd: Crowd {
+    identical(crowd.scenario, scenario)
+      and identical(crowd.cards, cards)
+      and describes(outcome, crowd)
+  }
 }
 
 // `announce` is called after each minute, and `interruption` is asked before the next.
@@ -22,8 +61,24 @@ pub fn run(
   announce: fn(Progress),
   interruption: fn() -> StopReason?,
 ) -> Rehearsal {
+  claim identical(result.crowd.scenario, scenario) and identical(result.crowd.cards, cards)
+  claim is_true_of(result.outcome, scenario, cards)
+
+  // It ends in the first minute that it can, and keeps to its time limit.
+  claim every census in result.timeline[..result.crowd.minute] {
+    census.waiting + census.walking > 0
+  }
+
+  claim result.crowd.minute <= time_limit
+
   var crowd = Crowd(scenario, cards), marshal = Marshal(scenario), timeline = List<Census>()
   loop {
+    invariant identical(crowd.scenario, scenario) and identical(crowd.cards, cards)
+    invariant timeline.size == crowd.minute and crowd.minute <= time_limit
+    invariant every minute, census in timeline {
+      counts_everyone(census, minute, scenario) and census.waiting + census.walking > 0
+    }
+
     marshal.play_minute(edit crowd)
     census = crowd.census()
     timeline.push(census)
