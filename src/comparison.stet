@@ -1,7 +1,9 @@
 // Tries each closure in turn, and reports which matters most.
 import json { Json }
-import ./drill { Finished, Outcome, is_true_of }
+import ./cards { Cards }
+import ./drill { Finished, Outcome }
 import ./ranking { Trial }
+import ./rehearsal
 import ./scenario { Scenario }
 
 pub type Status = finished | cut_short
@@ -18,13 +20,14 @@ pub data Comparison is Json {
 pub data RankedClosure { rank: Size, lane: Text, minutes: Size, sheltered: Size, stranded: Size }
 pub data UnrankedClosure { lane: Text, outcome: Outcome }
 
-// `run_child` is given a scenario and the lane that it adds to the closed ones, which is none for
-// the baseline. Children run one at a time, so a comparison needs only one scenario's memory, and
-// one that's stopped early has as many whole results as it could.
+// `run_child` is given a scenario, the cards, and the lane that it adds to the closed ones, which
+// is none for the baseline. Children run one at a time, so a comparison needs only one scenario's
+// memory, and one that's stopped early has as many whole results as it could.
 pub fn run<E>(
   baseline: Scenario,
+  cards: Cards?,
   closures: [Size],
-  run_child: fn(Scenario, Size?) -> Outcome fails E,
+  run_child: fn(Scenario, Cards?, Size?) -> Outcome fails E,
   should_stop: fn() -> Bool,
 ) -> Comparison fails E {
   // A comparison is only finished if all of its children are.
@@ -37,19 +40,19 @@ pub fn run<E>(
     result.ranking.size + result.cut_short.size + result.not_started.size == closures.size
   }
 
-  claim if succeeds { is_true_of(result.baseline, baseline) }
+  claim if succeeds { is_true_of(result.baseline, baseline, cards) }
 
   // Each entry has a closure's name, and the figures of the drill with that lane closed too. Only a
   // drill that finished is ranked.
   claim if succeeds {
     every entry in result.ranking {
-      closures.any(lane => is_ranked_entry_for(baseline, lane, entry))
+      closures.any(lane => is_ranked_entry_for(baseline, cards, lane, entry))
     }
   }
 
   claim if succeeds {
     every entry in result.cut_short {
-      closures.any(lane => is_unranked_entry_for(baseline, lane, entry))
+      closures.any(lane => is_unranked_entry_for(baseline, cards, lane, entry))
     }
   }
 
@@ -61,16 +64,17 @@ pub fn run<E>(
   // The worst comes first.
   claim if succeeds { is_in_order_of_harm(result.ranking) }
 
-  baseline_outcome = run_child(baseline, none)
+  baseline_outcome = run_child(baseline, cards, none)
   var trials = List<Trial>()
   for i, lane in closures {
     invariant trials.size == i
     invariant every j, trial in trials {
-      trial.lane == closures[j] and is_outcome_of_closing(baseline, trial.lane, trial.outcome)
+      trial.lane == closures[j]
+        and is_outcome_of_closing(baseline, cards, trial.lane, trial.outcome)
     }
 
     if should_stop() { break }
-    trials.push(Trial { lane, outcome: run_child(baseline.also_closing(lane), lane) })
+    trials.push(Trial { lane, outcome: run_child(baseline.also_closing(lane), cards, lane) })
   }
 
   lanes = baseline.neighborhood.lanes
@@ -94,23 +98,41 @@ pub fn run<E>(
   }
 }
 
+// The outcome is that of rehearsing these cards, or of a plan if there are none.
+pub spec fn is_true_of(outcome: Outcome, scenario: Scenario, cards: Cards?) -> Bool {
+  match cards {
+    some(given) => rehearsal.is_true_of(outcome, scenario, given)
+    none => drill.is_true_of(outcome, scenario)
+  }
+}
+
 spec fn name_of(scenario: Scenario, lane: Size) -> Text? {
   scenario.neighborhood.lanes.get(lane)?.name
 }
 
 // The outcome is true of the baseline with this lane closed too, and nothing else changed.
-spec fn is_outcome_of_closing(baseline: Scenario, lane: Size, outcome: Outcome) -> Bool {
+spec fn is_outcome_of_closing(
+  baseline: Scenario,
+  cards: Cards?,
+  lane: Size,
+  outcome: Outcome,
+) -> Bool {
   opaque
   any child: Scenario {
     identical(child.neighborhood, baseline.neighborhood)
       and (every other: Size {
         child.closed.has(other) == (other == lane or baseline.closed.has(other))
       })
-      and is_true_of(outcome, child)
+      and is_true_of(outcome, child, cards)
   }
 }
 
-spec fn is_ranked_entry_for(baseline: Scenario, lane: Size, entry: RankedClosure) -> Bool {
+spec fn is_ranked_entry_for(
+  baseline: Scenario,
+  cards: Cards?,
+  lane: Size,
+  entry: RankedClosure,
+) -> Bool {
   figures = Finished {
     minutes: entry.minutes,
     sheltered: entry.sheltered,
@@ -118,13 +140,18 @@ spec fn is_ranked_entry_for(baseline: Scenario, lane: Size, entry: RankedClosure
   }
 
   name_of(baseline, lane) == entry.lane
-    and is_outcome_of_closing(baseline, lane, :finished(figures))
+    and is_outcome_of_closing(baseline, cards, lane, :finished(figures))
 }
 
-spec fn is_unranked_entry_for(baseline: Scenario, lane: Size, entry: UnrankedClosure) -> Bool {
+spec fn is_unranked_entry_for(
+  baseline: Scenario,
+  cards: Cards?,
+  lane: Size,
+  entry: UnrankedClosure,
+) -> Bool {
   name_of(baseline, lane) == entry.lane
     and entry.outcome is :cut_short(_)
-    and is_outcome_of_closing(baseline, lane, entry.outcome)
+    and is_outcome_of_closing(baseline, cards, lane, entry.outcome)
 }
 
 spec fn mentions(comparison: Comparison, name: Text?) -> Bool {

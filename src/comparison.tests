@@ -11,8 +11,9 @@ fn compare(
   var checks = 0
   run(
     baseline,
+    none,
     closures,
-    (scenario, _) => drill.route(scenario, time_limit, _ => {}, () => none).conclude().outcome,
+    (scenario, _, _) => drill.route(scenario, time_limit, _ => {}, () => none).conclude().outcome,
     () => {
       checks += 1
       checks >= children

@@ -93,6 +93,9 @@ pub fn for_comparison(id: Id, neighborhood: Frozen<Neighborhood>, params: Compar
     }
   }
 
+  // Its children are rehearsed if it was given any list of cards, even an empty one.
+  claim if succeeds { (result.cards is none) == (params.cards is none) }
+
   baseline = for_scenario(id, neighborhood, params.common.value)
   closed = baseline.scenario.closed
   closures = if params.closures is some(names) {
@@ -144,8 +147,9 @@ fn Job.result(self) -> RawJson {
     :compare(closures) => json.encode_raw(
       comparison.run(
         @scenario,
+        @cards,
         closures,
-        (scenario, closure) => @run_child(scenario, closure),
+        (scenario, cards, closure) => @run_child(scenario, cards, closure),
         () => @interruption() is not none,
       )
     )
@@ -164,11 +168,11 @@ fn Job.report(self) -> RawJson {
 }
 
 // A child runs inside its parent's task and under its id, so one cancel reaches them all.
-fn Job.run_child(self, scenario: Scenario, closure: Size?) -> Outcome {
-  claim if succeeds { drill.is_true_of(result, scenario) }
+fn Job.run_child(self, scenario: Scenario, cards: Cards?, closure: Size?) -> Outcome {
+  claim if succeeds { comparison.is_true_of(result, scenario, cards) }
 
-  outcome = if @cards is some(cards) {
-    @rehearse(scenario, cards, closure).outcome
+  outcome = if cards is some(given) {
+    @rehearse(scenario, given, closure).outcome
   } else {
     routed = @route(scenario, closure)
     cores.compute(() => routed.conclude().outcome) else fail Abandoned {}
