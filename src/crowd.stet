@@ -1,11 +1,13 @@
 // Where everyone is during a rehearsal, and the only moves that they can make. Each move keeps the
 // safety rules, whatever order the moves come in. Who goes first is decided elsewhere.
+part proofs/crowd
+
 import ./cards { Card, Cards }
-import ./ceiling { population }
+import ./ceiling { arrived_by, is_too_soon, population }
 import ./drill { TimeLimit }
-import ./neighborhood { Lane }
+import ./neighborhood { Lane, max_minutes }
 import ./plan { Census }
-import ./safety { Leg, entering_by }
+import ./safety { Group, Leg, entering_by }
 import ./scenario { Scenario }
 
 pub type Stage = at_home | under_way | sheltered | stranded
@@ -342,4 +344,14 @@ pub spec fn people_at(parties: [Party], stage: Stage) -> Int {
 
 spec fn is_in_a_lane(party: Party, minute: Int) -> Bool {
   party.legs.any(leg => leg.start <= minute < leg.end)
+}
+
+// If no plan could shelter `count` people by some minute, then nor has this crowd by then.
+pub proof fn never_gets_ahead(crowd: Crowd, minute: Int, count: Int) {
+  require is_too_soon(crowd.scenario, minute, count), crowd.minute <= minute
+  claim people_at(crowd.parties, :sheltered) < count
+
+  the_sheltered_make_a_plan(crowd)
+  prove arrived_by(groups_of(crowd.parties), crowd.minute)
+    <= arrived_by(groups_of(crowd.parties), minute)
 }

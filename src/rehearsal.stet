@@ -53,6 +53,31 @@ pub spec fn is_true_of(outcome: Outcome, scenario: Scenario, cards: Cards) -> Bo
   }
 }
 
+// A finished rehearsal strands exactly as many as the finished plan, and never ends sooner.
+pub proof fn never_beats_the_plan(
+  scenario: Scenario,
+  cards: Cards,
+  rehearsed: Finished,
+  planned: Finished,
+) {
+  require is_true_of(:finished(rehearsed), scenario, cards)
+  require drill.is_true_of(:finished(planned), scenario)
+  claim rehearsed.stranded == planned.stranded and rehearsed.minutes >= planned.minutes
+
+  prove every people: Crowd {
+    if identical(people.scenario, scenario) and describes(:finished(rehearsed), people) {
+      rehearsed.stranded == planned.stranded and rehearsed.minutes >= planned.minutes
+    }
+  } by {
+    prove strands(scenario, planned.stranded)
+      and planned.sheltered + planned.stranded == population(scenario)
+    prove rehearsed.stranded == planned.stranded
+    if rehearsed.minutes < planned.minutes {
+      crowd.never_gets_ahead(people, planned.minutes - 1, planned.sheltered)
+    }
+  }
+}
+
 // `announce` is called after each minute, and `interruption` is asked before the next.
 pub fn run(
   scenario: Scenario,
