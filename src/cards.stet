@@ -22,10 +22,14 @@ pub type Cards = Frozen<List<Card?>>
 
 // Cards are written before anyone knows which lanes will be closed, so this takes no scenario.
 pub fn fill_in(neighborhood: Frozen<Neighborhood>, entries: [CardEntry]) -> Cards {
+  claim if succeeds { hands_out(neighborhood, entries, result) }
+
   places = neighborhood.places
   var guide = Guide { all_open: Scenario { neighborhood, closed: Set() } }
   var cards = List<Card?>.filled(places.size, none)
-  for entry in entries {
+  for i, entry in entries {
+    invariant hands_out(neighborhood, entries[..i], cards)
+
     block = places.find_where(place => not place.is_shelter and place.name == entry.block)
       else fail entry.mistake("there's no such block")
     if cards[block] is not none { fail entry.mistake("the block already has a card") }
@@ -36,6 +40,8 @@ pub fn fill_in(neighborhood: Frozen<Neighborhood>, entries: [CardEntry]) -> Card
     List.filled_by(places.size, place => Size(place)).filter(place => places[place].room > 0)
   nearest = signposts.toward(guide.all_open, with_room)
   for block, place in places {
+    invariant hands_out(neighborhood, entries, cards)
+
     if not place.is_shelter and cards[block] is none and nearest[block] is some(signpost) {
       lanes = follow(neighborhood, nearest, block)
       cards[block] = Card { shelter: signpost.shelter, lanes, start: 0 }
@@ -43,6 +49,26 @@ pub fn fill_in(neighborhood: Frozen<Neighborhood>, entries: [CardEntry]) -> Card
   }
 
   Frozen.of(cards)
+}
+
+// Each entry's block has the card that it describes.
+pub spec fn hands_out(neighborhood: Neighborhood, entries: [CardEntry], cards: [Card?]) -> Bool {
+  cards.size == neighborhood.places.size and every entry in entries {
+    any block, place in neighborhood.places {
+      place.name == entry.block and cards[block] is some(card) and says(neighborhood, card, entry)
+    }
+  }
+}
+
+spec fn says(neighborhood: Neighborhood, card: Card, entry: CardEntry) -> Bool {
+  card.start == entry.start
+    and neighborhood.places.get(card.shelter)?.name == entry.shelter
+    and if entry.lanes is some(names) { are_named(neighborhood, card.lanes, names) }
+}
+
+spec fn are_named(neighborhood: Neighborhood, lanes: [Size], names: [Text]) -> Bool {
+  lanes.size == names.size
+    and every i, name in names { neighborhood.lanes.get(lanes[i])?.name == name }
 }
 
 fn CardEntry.mistake(self, problem: Str) -> Mistake {
@@ -53,6 +79,8 @@ fn CardEntry.mistake(self, problem: Str) -> Mistake {
 type Guide { all_open: Scenario, toward_shelter: Map<Size, List<Signpost?>> = Map() }
 
 fn Guide.read(edit self, block: Size, entry: CardEntry) -> Card {
+  claim if succeeds { says(@all_open.neighborhood, result, entry) }
+
   neighborhood = @all_open.neighborhood
   shelter = neighborhood.places.find_where(
     place => place.is_shelter and place.name == entry.shelter
@@ -68,9 +96,13 @@ fn Guide.read(edit self, block: Size, entry: CardEntry) -> Card {
 }
 
 fn read_walk(neighborhood: Neighborhood, block: Size, shelter: Size, names: [Text]) -> List<Size> {
+  claim if succeeds { are_named(neighborhood, result, names) }
+
   places = neighborhood.places
   var lanes = List<Size>(), place = block, visited = Set.of([block])
-  for name in names {
+  for i, name in names {
+    invariant are_named(neighborhood, lanes, names[..i])
+
     lane = neighborhood.find_lane(name)
     place = neighborhood.lanes[lane].other_end(place)
       else fail Mistake { message: "lane '{name}' doesn't start at '{places[place].name}'" }

@@ -71,6 +71,10 @@ pub fn for_rehearsal(id: Id, neighborhood: Frozen<Neighborhood>, params: Rehears
     identical(result.scenario, for_scenario(id, neighborhood, params.common.value).scenario)
   }
 
+  claim if succeeds {
+    result.cards is some(made) and cards.hands_out(neighborhood, params.cards, made)
+  }
+
   job = for_scenario(id, neighborhood, params.common.value)
   Job { ..job, cards: cards.fill_in(neighborhood, params.cards) }
 }
@@ -94,7 +98,12 @@ pub fn for_comparison(id: Id, neighborhood: Frozen<Neighborhood>, params: Compar
   }
 
   // Its children are rehearsed if it was given any list of cards, even an empty one.
-  claim if succeeds { (result.cards is none) == (params.cards is none) }
+  claim if succeeds {
+    match params.cards {
+      some(given) => result.cards is some(made) and cards.hands_out(neighborhood, given, made)
+      none => result.cards is none
+    }
+  }
 
   baseline = for_scenario(id, neighborhood, params.common.value)
   closed = baseline.scenario.closed
