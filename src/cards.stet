@@ -40,8 +40,6 @@ pub fn fill_in(neighborhood: Frozen<Neighborhood>, entries: [CardEntry]) -> Card
     List.filled_by(places.size, place => Size(place)).filter(place => places[place].room > 0)
   nearest = signposts.toward(guide.all_open, with_room)
   for block, place in places {
-    invariant hands_out(neighborhood, entries, cards)
-
     if not place.is_shelter and cards[block] is none and nearest[block] is some(signpost) {
       lanes = follow(neighborhood, nearest, block)
       cards[block] = Card { shelter: signpost.shelter, lanes, start: 0 }

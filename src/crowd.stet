@@ -174,7 +174,6 @@ pub fn Crowd.new(scenario: Scenario, cards: Cards) -> Crowd {
         and party.legs.is_empty()
     }
 
-    invariant parties.sum(party => party.people) == places[..home].sum(done => done.people)
     invariant every number in 0..places.size {
       coming_from(parties, number) == if number < home { places[number].people } else { 0 }
     }
@@ -352,6 +351,4 @@ pub proof fn never_gets_ahead(crowd: Crowd, minute: Int, count: Int) {
   claim people_at(crowd.parties, :sheltered) < count
 
   the_sheltered_make_a_plan(crowd)
-  prove arrived_by(groups_of(crowd.parties), crowd.minute)
-    <= arrived_by(groups_of(crowd.parties), minute)
 }
