@@ -3,7 +3,7 @@
 import random
 import time
 
-from run import Client, grid, largest, plan, run_tests, running_server
+from run import EXAMPLE, Client, grid, largest, plan, replies_to, run_tests, running_server
 
 
 def rehearse_in_seconds(neighborhood, **params):
@@ -91,6 +91,12 @@ def test_a_rehearsal_can_be_canceled_between_its_notices():
     client.read_until(lambda message: message["method"] == "progress")
     assert client.call("cancel", id=1) == {"was_running": True}
     assert client.result(1)["outcome"]["reason"] == "canceled"
+
+
+def test_the_example_in_the_readme():
+    replies = replies_to(EXAMPLE.with_name("cards.jsonl").read_bytes())
+    results = {reply["id"]: reply["result"] for reply in replies}
+    assert [results[id]["outcome"]["minutes"] for id in [2, 3]] == [14, 9]
 
 
 if __name__ == "__main__":
