@@ -1,7 +1,7 @@
 # Notes
 
 ## Open questions about the spec
-There are none.
+- What should people do if their `backup` is full, or closed lanes cut it off? The ticket has it take the place of the nearest shelter, and names no way out. Stranding them while they could reach other room would break rules 4 and 8, so they make for the nearest shelter that has room, as if they had no backup. They do that at once, since the diverted already know of every closure and full shelter. Should they walk to a full backup first, and be turned away there?
 
 ## Rules that must always hold
 They hold for plans and for rehearsals, unless they name one.
@@ -14,13 +14,14 @@ They hold for plans and for rehearsals, unless they name one.
 6. Canceling a comparison stops all of its scenarios, and nobody else's. While its connection lasts, each call is answered once, and nothing more is heard of it afterward.
 7. In a rehearsal, nobody sets off before their start, or leaves their card before they themselves meet a closed lane or are turned away.
 8. A finished rehearsal strands exactly as many as `scenario` with the same closures, and never ends sooner.
+9. A backup changes nothing in a rehearsal until someone from its block is diverted.
 
 ## Other rules
 ### People and lanes
 - People go one by one, so a household may be split, and a block's people may take different routes to different shelters.
 - A lane's capacity is the number of people who may enter it in one minute, from both ends together. Every lane can be walked both ways.
 - People may wait at any block or outside any shelter, in any number, and may walk on past a shelter. Someone who is waiting between two lanes counts as waiting.
-- A shelter of size 0 is still a shelter. In a plan it can be a bottleneck, and those who can reach no other are stranded for `no_room`. A card may name it.
+- A shelter of size 0 is still a shelter. In a plan it can be a bottleneck, and those who can reach no other are stranded for `no_room`. A card may name it, even as a backup, which is then full from the start.
 - Blocks and shelters share one set of names, and lanes have another. Two lanes may join the same places.
 
 ### Plans
@@ -34,10 +35,12 @@ They hold for plans and for rehearsals, unless they name one.
 ### Rehearsals
 - Shortest and nearest mean walking minutes. Ties go to the shelter first in `load`, then at each place to the lane first in `load`.
 - Nobody acts before their `start`, or while in a lane. Each minute, from 0 through `max_minutes`, has four steps, and is counted after the last:
-  1. Whoever's next lane is closed is diverted: they drop their card for good.
-  2. Shelters take in, while room lasts, those whose card ends there and any diverted people there. Those turned away are diverted.
-  3. Diverted people choose afresh the shortest open walk to the nearest shelter that has room now. With none, they're stranded from this minute.
+  1. Whoever's next lane is closed is diverted: they drop their card's route for good.
+  2. Shelters take in, while room lasts, those whose card ends there and any diverted people there who aren't bound for a backup elsewhere. Those turned away are diverted.
+  3. Diverted people choose afresh the shortest open walk to the backup that they're bound for, or else to the nearest shelter that has room now. With neither, they're stranded from this minute.
   4. People enter their next lane, up to its capacity. The rest wait.
+- Diverted people are bound for their card's `backup` while it has room and an open walk leads to it.
+- Step 2 goes by the backups that had room when it began. If it fills one, it's taken again, so those who were bound for that one go into any shelter where they stand, in the same minute, while room is left. Their `last_arrival` is the minute that they go in, however long they stood outside.
 - At a shelter or lane, first go those who reached their present place earliest (`start` counts as reaching home), then by home block in `load` order, then those still on their card, then those at the lane's `from` end.
 - People may pass head-on, and the diverted may retrace their steps.
 - A card for a block with no people is checked like any other, and then has no effect.
