@@ -13,9 +13,11 @@ pub data CardEntry is Json {
   shelter: Text,
   lanes: List<Text>?,
   start: StartMinute = 0,
+  backup: Text? = none,
 }
 
-pub data Card { shelter: Size, lanes: List<Size>, start: StartMinute }
+// `backup` is the shelter that its people make for if they're diverted.
+pub data Card { shelter: Size, lanes: List<Size>, start: StartMinute, backup: Size? = none }
 
 // Each place's card. Shelters have none, and nor do blocks that can't reach any room.
 pub type Cards = Frozen<List<Card?>>
@@ -73,6 +75,11 @@ fn CardEntry.mistake(self, problem: Str) -> Mistake {
   Mistake { message: "the card for '{@block}' is wrong: {problem}" }
 }
 
+fn CardEntry.find_shelter(self, neighborhood: Neighborhood, name: Str) -> Size {
+  neighborhood.places.find_where(place => place.is_shelter and place.name == name)
+    else fail @mistake("no shelter is named '{name}'")
+}
+
 // Many cards may name one shelter, so its signposts are only worked out once.
 type Guide { all_open: Scenario, toward_shelter: Map<Size, List<Signpost?>> = Map() }
 
@@ -80,17 +87,24 @@ fn Guide.read(edit self, block: Size, entry: CardEntry) -> Card {
   claim if succeeds { says(@all_open.neighborhood, result, entry) }
 
   neighborhood = @all_open.neighborhood
-  shelter = neighborhood.places.find_where(
-    place => place.is_shelter and place.name == entry.shelter
-  ) else fail entry.mistake("no shelter is named '{entry.shelter}'")
-  if entry.lanes is some(names) {
-    lanes = read_walk(neighborhood, block, shelter, names) catch e { fail entry.mistake(e.message) }
-    return Card { shelter, lanes, start: entry.start }
+  shelter = entry.find_shelter(neighborhood, entry.shelter)
+  lanes = if entry.lanes is some(names) {
+    read_walk(neighborhood, block, shelter, names) catch e { fail entry.mistake(e.message) }
+  } else {
+    @shortest_walk(block, shelter) else fail entry.mistake("no walk leads to '{entry.shelter}'")
   }
 
+  name = entry.backup else return Card { shelter, lanes, start: entry.start }
+  backup = entry.find_shelter(neighborhood, name)
+  if backup == shelter { fail entry.mistake("its backup is its own shelter") }
+  if @shortest_walk(block, backup) is none { fail entry.mistake("no walk leads to '{name}'") }
+  Card { shelter, lanes, start: entry.start, backup }
+}
+
+fn Guide.shortest_walk(edit self, block: Size, shelter: Size) -> List<Size>? {
   toward = @toward_shelter.get_or_insert_by(shelter, () => signposts.toward(@all_open, [shelter]))
-  if toward[block] is none { fail entry.mistake("no walk leads to '{entry.shelter}'") }
-  Card { shelter, lanes: follow(neighborhood, toward, block), start: entry.start }
+  if toward[block] is none { return none }
+  follow(@all_open.neighborhood, toward, block)
 }
 
 fn read_walk(neighborhood: Neighborhood, block: Size, shelter: Size, names: [Text]) -> List<Size> {

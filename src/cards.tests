@@ -32,6 +32,16 @@ test "a card keeps its shelter, start and lanes, and without lanes takes the sho
   expect filled(crossroads(), [card("a", "shut")])[0] == Card { shelter: 2, lanes: [0], start: 0 }
 }
 
+test "a card keeps its backup, even one of size 0, and no backup is filled in" {
+  given = card("elm", "school", each(none, ["elm-oak", "oak-school"]), backup: "park")
+  expect filled(hillside(), [given])[..2] == [
+    Card { shelter: 2, lanes: [0, 1], start: 0, backup: 3 },
+    Card { shelter: 2, lanes: [1], start: 0, backup: none },
+  ]
+
+  expect filled(crossroads(), [card("a", "east", backup: "shut")])[0]?.backup == 2
+}
+
 fn hillside_mistake(entries: [CardEntry]) -> Text {
   mistake_in(hillside(), entries).strip_prefix("the card for 'elm' is wrong: ") else "unnamed"
 }
@@ -45,6 +55,10 @@ test hillside_mistake {
   [card("elm", "park", [])]                                 => "its lanes don't lead to 'park'"
   [card("elm", "school", ["oak-school"])]                   => "lane 'oak-school' doesn't start at 'elm'"
   [card("elm", "park", ["elm-oak", "elm-oak", "elm-park"])] => "it visits 'elm' twice"
+  [card("elm", "school", backup: "school")]                 => "its backup is its own shelter"
+  [card("elm", "park", ["elm-park"], backup: "park")]       => "its backup is its own shelter"
+  [card("elm", "school", backup: "oak")]                    => "no shelter is named 'oak'"
+  [card("elm", "school", backup: "")]                       => "no shelter is named ''"
 }
 
 test "a card's block has to be a block, and has to have a way to its shelter" {

@@ -4,8 +4,8 @@ import json
 import tasks
 import server/scenarios { checkpoint, close, send_sigterm, wait, write_bytes, write_bytes_until }
 import ./comparison { Comparison }
-import ./neighborhood { Description, LaneEntry }
-import ./samples { crossroads, describe, hillside }
+import ./neighborhood { Description, LaneEntry, ShelterEntry }
+import ./samples { crossroads, describe, hillside, wider_hillside }
 
 fn with_server(scene: fn()) {
   scenarios.run(main, settings: ["--listen", "127.0.0.1:8090"], scene)
@@ -460,6 +460,40 @@ test "a bad card is refused, with its block's name" with scenarios {
     reply = send("a", call(1, each("rehearse", "compare"), `{"cards":[` + cards + "]}"))
     expect values(reply, "error.code") == ["-32602"] and reply.lines().size == 1
     expect reply.contains("the card for 'elm'")
+  })
+}
+
+test "a bad backup is refused, with its block's name" with scenarios {
+  with_server(() => {
+    var description = wider_hillside()
+    description.shelters.push(ShelterEntry { name: "island", size: 50 })
+    _ = send("a", call(0, "load", json.encode(description)))
+    (backup, problem) = each(
+      ("school", "its backup is its own shelter"),
+      ("oak", "no shelter is named 'oak'"),
+      ("nowhere", "no shelter is named 'nowhere'"),
+      ("island", "no walk leads to 'island'"),
+    )
+
+    params = `{"cards":[{"block":"elm","shelter":"school","backup":"` + backup + `"}]}`
+    expect send("a", call(1, each("rehearse", "compare"), params))
+      == refusal(1, -32602, "the card for 'elm' is wrong: {problem}")
+  })
+}
+
+const elm_falls_back_on_the_park = `"cards":[{"block":"elm","shelter":"school","backup":"park"},`
+  + `{"block":"ash","shelter":"clinic","start":6}]`
+
+test "an answer's card has a backup only if it was given one" with scenarios {
+  with_server(() => {
+    _ = send("a", call(0, "load", json.encode(wider_hillside())))
+    lines = send("a", call(1, "rehearse", "\{{elm_falls_back_on_the_park}}"))
+    expect values(lines, "result.cards") == [
+      `[{"block":"elm","shelter":"school","lanes":["elm-oak","oak-school"],"start":0,`
+        + `"backup":"park"},`
+        + `{"block":"oak","shelter":"school","lanes":["oak-school"],"start":0},`
+        + `{"block":"ash","shelter":"clinic","lanes":["ash-clinic"],"start":6}]`,
+    ]
   })
 }
 

@@ -49,6 +49,7 @@ fn cards_in_use(crowd: Crowd) -> List<CardEntry> {
         shelter: neighborhood.places[card.shelter].name,
         lanes: card.lanes.map(lane => neighborhood.lanes[lane].name),
         start: card.start,
+        backup: card.backup.map(backup => neighborhood.places[backup].name),
       })
     }
   }

@@ -40,6 +40,21 @@ pub fn hillside() -> Description {
   )
 }
 
+// The hillside, with one more block and a small shelter beyond the school.
+pub fn wider_hillside() -> Description {
+  more = describe(
+    [("ash", 20)],
+    [("clinic", 25)],
+    [("school", "clinic", 1, 10), ("ash", "clinic", 2, 20)],
+  )
+
+  Description {
+    blocks: hillside().blocks + more.blocks,
+    shelters: hillside().shelters + more.shelters,
+    lanes: hillside().lanes + more.lanes,
+  }
+}
+
 // The places are a 0, lone 1, shut 2, east 3 and west 4. The last two are equally far from a.
 pub fn crossroads() -> Description {
   var description = describe(
@@ -53,8 +68,14 @@ pub fn crossroads() -> Description {
   description
 }
 
-pub fn card(block: Str, shelter: Str, take lanes: List<Text>? = none, start: Int = 0) -> CardEntry {
-  CardEntry { block, shelter, lanes, start }
+pub fn card(
+  block: Str,
+  shelter: Str,
+  take lanes: List<Text>? = none,
+  start: Int = 0,
+  take backup: Text? = none,
+) -> CardEntry {
+  CardEntry { block, shelter, lanes, start, backup }
 }
 
 pub fn cards_for(scenario: Scenario, entries: [CardEntry] = []) -> Cards {
