@@ -18,6 +18,7 @@ pub data Party {
   people: Size,
   stage: Stage,
   // It's at this place from minute `since`. Before that it's walking there, or has yet to start.
+  // Once it's sheltered, that's the minute when it was taken in.
   place: Size,
   since: Size,
   // How many of its card's lanes it has entered.
@@ -65,7 +66,7 @@ spec fn walks_safely(party: Party, scenario: Scenario, minute: Int) -> Bool {
     and if legs.last() is some(last) {
       legs[0].from == party.home
         and last.to == party.place
-        and last.end == party.since
+        and (last.end == party.since or (party.stage is :sheltered and last.end < party.since))
         and party.stage is not :at_home
     } else {
       party.place == party.home and party.stage is :at_home | :stranded
@@ -248,6 +249,7 @@ pub fn Crowd.seek_shelter(edit self, number: Size) {
   if admitted > 0 {
     inside = @split(number, admitted)
     @parties[inside].stage = :sheltered
+    @parties[inside].since = @minute
     @guests[place] += admitted
   }
 

@@ -94,7 +94,7 @@ pub fn run(
 
   claim result.crowd.minute <= time_limit
 
-  var crowd = Crowd(scenario, cards), marshal = Marshal(scenario), timeline = List<Census>()
+  var crowd = Crowd(scenario, cards), marshal = Marshal(crowd), timeline = List<Census>()
   loop {
     invariant timeline.size == crowd.minute and crowd.minute <= time_limit
 
@@ -136,33 +136,45 @@ type Marshal {
   // The signposts lead to these shelters.
   with_room: List<Size> = [],
   signposts: List<Signpost?>,
+  // The signposts to each shelter that's a card's backup, until it's full.
+  to_backups: Map<Size, List<Signpost?>>,
   minutes_lost: List<Size>,
 }
 
-fn Marshal.new(scenario: Scenario) -> Marshal {
+fn Marshal.new(crowd: Crowd) -> Marshal {
+  scenario = crowd.scenario
+  backups =
+    Set.of(crowd.cards.filter_map(card => card?.backup)).filter(backup => crowd.room_at(backup) > 0)
   Marshal {
     signposts: List.filled(scenario.neighborhood.places.size, none),
+    to_backups: Map.of(backups.keys(), backup => (backup, signposts.toward(scenario, [backup]))),
     minutes_lost: List.filled(scenario.neighborhood.lanes.size, 0),
   }
 }
 
 fn Marshal.play_minute(edit self, edit crowd: Crowd) {
-  // Closures don't change and shelters never empty, so the first two steps can only affect those
-  // who have just reached a place.
+  // Closures don't change and shelters never empty, so until a backup fills, the first two steps
+  // can only affect those who have just reached a place.
   var newcomers = crowd.newcomers()
   for party in newcomers { crowd.divert_if_blocked(party) }
   put_in_order(edit newcomers, crowd)
-  for party in newcomers { crowd.seek_shelter(party) }
+  @take_in(edit crowd, newcomers)
 
   // Those who were turned away have lost the precedence of a card.
   newcomers.retain(party => crowd.can_act(party))
   put_in_order(edit newcomers, crowd)
   @line.append(newcomers)
 
+  // Those who were bound for a full backup may be standing at a shelter that has room.
+  while @forget_full_backups(crowd) {
+    @take_in(edit crowd, @line)
+    @line.retain(party => crowd.can_act(party))
+  }
+
   @update_signposts(crowd)
   var still_waiting = List<Size>()
   for party in @line {
-    lane = crowd.next_on_card(party) else @signposts[crowd.parties[party].place]?.lane else {
+    lane = @next_lane(crowd, party) else {
       crowd.strand(party)
       continue
     }
@@ -175,8 +187,40 @@ fn Marshal.play_minute(edit self, edit crowd: Crowd) {
   @line = still_waiting
 }
 
+// Each party seeks shelter where it stands, unless it's bound for a backup elsewhere.
+fn Marshal.take_in(self, edit crowd: Crowd, parties: [Size]) {
+  for party in parties {
+    if @next_to_backup(crowd, party) is none { crowd.seek_shelter(party) }
+  }
+}
+
+// Those whose backup is full or cut off make for the nearest room, so that nobody is stranded while
+// they can still reach some.
+fn Marshal.next_lane(self, crowd: Crowd, party: Size) -> Size? {
+  crowd.next_on_card(party)
+    else @next_to_backup(crowd, party)
+    else @signposts[crowd.parties[party].place]?.lane
+}
+
+// Returns none if the party isn't bound for a backup, or is at it.
+fn Marshal.next_to_backup(self, crowd: Crowd, number: Size) -> Size? {
+  party = crowd.parties[number]
+  if not party.is_diverted { return none }
+  backup = try crowd.cards[party.home]?.backup
+  toward = try @to_backups.get(backup)
+  toward[party.place]?.lane
+}
+
+// Returns whether any had filled.
+fn Marshal.forget_full_backups(edit self, crowd: Crowd) -> Bool {
+  count = @to_backups.size
+  @to_backups.retain((backup, _) => crowd.room_at(backup) > 0)
+  @to_backups.size < count
+}
+
 // Orders parties that reached their places in the same minute. The last tie, between a lane's two
-// ends, can't arise: one block's card never takes a lane both ways, and nor do the signposts.
+// ends, can't arise: one block's card never takes a lane both ways, and its diverted people all
+// follow the same signposts in any one minute.
 fn put_in_order(edit parties: List<Size>, crowd: Crowd) {
   parties.sort_by_int(number => {
     party = crowd.parties[number]
