@@ -89,6 +89,7 @@ data Person {
   place: Size,
   reached: Size,
   walk: List<Size>,
+  backup: Size?,
   fate: Fate = :looking,
   has_left_home: Bool = false,
   is_diverted: Bool = false,
@@ -97,6 +98,44 @@ data Person {
 fn Person.acts_in(self, minute: Size) -> Bool { @fate is :looking and @reached <= minute }
 
 fn Person.turn(self) -> (Size, Size, Bool) { (@reached, @home, @is_diverted) }
+
+// The backup that they're bound for, if any.
+fn Person.bound_for(self, streets: Streets, room: [Int]) -> Size? {
+  backup = try @backup
+  if @is_diverted and room[backup] > 0 and streets.minutes[@place][backup] < no_way {
+    backup
+  } else {
+    none
+  }
+}
+
+// Step 2. Returns whether it filled anyone's backup.
+fn take_in(
+  streets: Streets,
+  minute: Size,
+  edit people: List<Person>,
+  edit room: List<Int>,
+) -> Bool {
+  room_before = copy room
+  people.sort_by(person => person.turn())
+  for edit person in people {
+    if not person.acts_in(minute) or not (person.is_diverted or person.walk.is_empty()) { continue }
+    if person.bound_for(streets, room_before) is some(backup) and backup != person.place {
+      continue
+    }
+
+    if room[person.place] > 0 {
+      room[person.place] -= 1
+      person.fate = :sheltered(minute)
+    } else {
+      person.is_diverted = true
+    }
+  }
+
+  people.any(
+    person => person.backup is some(backup) and room_before[backup] > 0 and room[backup] == 0
+  )
+}
 
 fn play_minute(
   streets: Streets,
@@ -112,20 +151,11 @@ fn play_minute(
     }
   }
 
-  people.sort_by(person => person.turn())
-  for edit person in people {
-    if not person.acts_in(minute) or not (person.is_diverted or person.walk.is_empty()) { continue }
-    if room[person.place] > 0 {
-      room[person.place] -= 1
-      person.fate = :sheltered(minute)
-    } else {
-      person.is_diverted = true
-    }
-  }
+  while take_in(streets, minute, edit people, edit room) {}
 
   for edit person in people {
     if not person.acts_in(minute) or not person.is_diverted { continue }
-    match streets.nearest(person.place, room) {
+    match person.bound_for(streets, room) else streets.nearest(person.place, room) {
       some(shelter) => person.walk = streets.shortest_walk(person.place, shelter)
       none => person.fate = :stranded
     }
@@ -173,7 +203,8 @@ fn model(scenario: Scenario, given: [CardEntry], time_limit: Size) -> RehearsalR
     walk: List<Size> =
       (card?.lanes else []).filter_map(name => town.lanes.find_where(lane => lane.name == name))
     fate: Fate = if card is none { :stranded } else { :looking }
-    person = Person { home, place: home, reached: card?.start else 0, walk, fate }
+    backup = town.places.find_where(place => card?.backup == place.name)
+    person = Person { home, place: home, reached: card?.start else 0, walk, backup, fate }
     people.grow_by(town.places[home].people, person)
   }
 
@@ -264,6 +295,34 @@ fn random_cards(town: Neighborhood, seed: u32) -> List<CardEntry> {
   entries
 }
 
+// Most blocks that can reach a second shelter get a card with a backup.
+fn random_cards_with_backups(town: Neighborhood, seed: u32) -> List<CardEntry> {
+  streets = Streets(town, Set())
+  given = random_cards(town, seed)
+  var rng = random.new(seed), entries = List<CardEntry>()
+  for home, block in town.places {
+    if is_drawn_as_shelter(block) { continue }
+    var card = filled_in(town, given, home) else continue
+    others = List.filled_by(town.places.size, i => Size(i)).filter(i => {
+      is_drawn_as_shelter(town.places[i])
+        and town.places[i].name != card.shelter
+        and streets.minutes[home][i] < no_way
+    })
+
+    if rng.below(4) > 0 {
+      card.backup = rng.choice(others).map(other => town.places[other].name)
+    }
+
+    entries.push(card)
+  }
+
+  entries
+}
+
+fn each_kind_of_cards(town: Neighborhood, seed: u32) -> List<List<CardEntry>> {
+  [random_cards(town, seed), random_cards_with_backups(town, seed)]
+}
+
 fn real(scenario: Scenario, given: [CardEntry], time_limit: Size) -> RehearsalReport {
   cards = cards_for(scenario, given)
   RehearsalReport(rehearsal.run(scenario, cards, time_limit, _ => {}, () => none))
@@ -271,26 +330,50 @@ fn real(scenario: Scenario, given: [CardEntry], time_limit: Size) -> RehearsalRe
 
 test "a rehearsal's whole answer is the model's" (seed: u32, time_limit: u8) {
   scenario = random_scenario(seed)
-  given = random_cards(scenario.neighborhood, seed)
-  expect real(scenario, given, time_limit) == model(scenario, given, time_limit)
+  for given in each_kind_of_cards(scenario.neighborhood, seed) {
+    expect real(scenario, given, time_limit) == model(scenario, given, time_limit)
+  }
 }
 
 test "and so it is for a thousand neighborhoods, each played to its end" {
   set_time_limit(120s)
   for seed in 0..1_000 {
     scenario = random_scenario(u32(seed))
-    given = random_cards(scenario.neighborhood, u32(seed))
-    expect real(scenario, given, max_minutes) == model(scenario, given, max_minutes)
+    for given in each_kind_of_cards(scenario.neighborhood, u32(seed)) {
+      expect real(scenario, given, max_minutes) == model(scenario, given, max_minutes)
+    }
   }
 }
 
 test "a rehearsal strands as many as the plan, and never gets ahead of it" (seed: u32) {
   scenario = random_scenario(seed)
-  answer = real(scenario, random_cards(scenario.neighborhood, seed), max_minutes)
   var most = List<Size>()
   routed = drill.route(scenario, max_minutes, now => most.push(now.sheltered), () => none)
   :finished(planned) = routed.conclude().outcome else panic("the plan didn't finish")
-  :finished(rehearsed) = answer.outcome else panic("the rehearsal didn't finish")
-  expect rehearsed.stranded == planned.stranded and rehearsed.minutes >= planned.minutes
-  for minute, sheltered in most { expect answer.timeline[minute].sheltered <= sheltered }
+  for given in each_kind_of_cards(scenario.neighborhood, seed) {
+    answer = real(scenario, given, max_minutes)
+    :finished(rehearsed) = answer.outcome else panic("the rehearsal didn't finish")
+    expect rehearsed.stranded == planned.stranded and rehearsed.minutes >= planned.minutes
+    for minute, sheltered in most { expect answer.timeline[minute].sheltered <= sheltered }
+  }
+}
+
+test "a backup changes nothing until someone from its block is diverted" (seed: u32) {
+  scenario = random_scenario(seed)
+  given = random_cards_with_backups(scenario.neighborhood, seed)
+  for i, card in given {
+    if card.backup is none { continue }
+    var without = copy given
+    without[i].backup = none
+    for minute in 0..=max_minutes {
+      answer = real(scenario, given, minute)
+      before = real(scenario, without, minute)
+      is_diverted = answer.blocks.any(block => block.block == card.block and block.diverted > 0)
+      expect is_diverted
+        == before.blocks.any(block => block.block == card.block and block.diverted > 0)
+      if is_diverted { break }
+      expect RehearsalReport { ..answer, cards: before.cards } == before
+      if answer.outcome is :finished(_) { break }
+    }
+  }
 }
