@@ -94,7 +94,7 @@ pub fn run(
 
   claim result.crowd.minute <= time_limit
 
-  var crowd = Crowd(scenario, cards), marshal = Marshal(crowd), timeline = List<Census>()
+  var crowd = Crowd(scenario, cards), marshal = Marshal(scenario, cards), timeline = List<Census>()
   loop {
     invariant timeline.size == crowd.minute and crowd.minute <= time_limit
 
@@ -141,13 +141,11 @@ type Marshal {
   minutes_lost: List<Size>,
 }
 
-fn Marshal.new(crowd: Crowd) -> Marshal {
-  scenario = crowd.scenario
-  backups =
-    Set.of(crowd.cards.filter_map(card => card?.backup)).filter(backup => crowd.room_at(backup) > 0)
+fn Marshal.new(scenario: Scenario, cards: Cards) -> Marshal {
+  backups = Set.of(cards.filter_map(card => card?.backup)).keys()
   Marshal {
     signposts: List.filled(scenario.neighborhood.places.size, none),
-    to_backups: Map.of(backups.keys(), backup => (backup, signposts.toward(scenario, [backup]))),
+    to_backups: Map.of(backups, backup => (backup, signposts.toward(scenario, [backup]))),
     minutes_lost: List.filled(scenario.neighborhood.lanes.size, 0),
   }
 }
