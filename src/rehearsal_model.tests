@@ -3,12 +3,14 @@
 import random
 import ./cards { CardEntry }
 import ./drill { CutShort, Finished, Outcome }
-import ./neighborhood { Neighborhood, max_minutes }
+import ./neighborhood {
+  BlockEntry, Description, LaneEntry, Neighborhood, ShelterEntry, max_minutes,
+}
 import ./plan { Census }
 import ./rehearsal
 import ./rehearsal_report { BlockResult, LaneQueue, RehearsalReport }
 import ./report { ShelterUse }
-import ./samples { cards_for, is_drawn_as_shelter, random_scenario }
+import ./samples { cards_for, checked, closing, is_drawn_as_shelter, random_scenario }
 import ./scenario { Scenario }
 
 const no_way = 1_000_000
@@ -342,6 +344,42 @@ test "and so it is for a thousand neighborhoods, each played to its end" {
     for given in each_kind_of_cards(scenario.neighborhood, u32(seed)) {
       expect real(scenario, given, max_minutes) == model(scenario, given, max_minutes)
     }
+  }
+}
+
+// Small shelters along one narrow street, which the blocks' wide lanes feed. Every card names the
+// first, which has no room, so people queue outside one shelter while their backup fills.
+fn street_of_shelters(seed: u32) -> (Scenario, List<CardEntry>) {
+  var rng = random.new(seed), lanes = List<LaneEntry>(), given = List<CardEntry>()
+  blocks = List.filled_by(6, i => BlockEntry { name: "b{i}", people: rng.below(12) })
+  shelters = List.filled_by(6, i => ShelterEntry { name: "s{i}", size: min(i, 1) * rng.below(9) })
+  for i, block in blocks {
+    (near, backup) = ("s{1 + rng.below(5)}", "s{1 + rng.below(5)}")
+    lanes.push(LaneEntry { name: "shut{i}", from: block.name, to: "s0", minutes: 1, capacity: 9 })
+    lanes.push(LaneEntry { name: "out{i}", from: block.name, to: near, minutes: 1, capacity: 9 })
+    given.push(CardEntry {
+      block: block.name,
+      shelter: "s0",
+      lanes: none,
+      start: rng.below(3),
+      backup,
+    })
+  }
+
+  for i in 1..5 {
+    minutes = 1 + rng.below(2)
+    lanes.push(LaneEntry { name: "l{i}", from: "s{i}", to: "s{i + 1}", minutes, capacity: 1 })
+  }
+
+  closed = List.filled_by(blocks.size, i => Size(2 * i))
+  (closing(checked(Description { blocks, shelters, lanes }), closed), given)
+}
+
+test "and where backups fill while people queue outside other shelters" {
+  set_time_limit(120s)
+  for seed in 0..500 {
+    (scenario, given) = street_of_shelters(u32(seed))
+    expect real(scenario, given, max_minutes) == model(scenario, given, max_minutes)
   }
 }
 
