@@ -3,9 +3,10 @@
 import json
 import tasks
 import server/scenarios { checkpoint, close, send_sigterm, wait, write_bytes, write_bytes_until }
+import ./cards { CardEntry }
 import ./comparison { Comparison }
 import ./neighborhood { Description, LaneEntry, ShelterEntry }
-import ./samples { crossroads, describe, hillside, wider_hillside }
+import ./samples { card, crossroads, describe, hillside, wider_hillside }
 
 fn with_server(scene: fn()) {
   scenarios.run(main, settings: ["--listen", "127.0.0.1:8090"], scene)
@@ -548,6 +549,30 @@ test "a comparison with cards rehearses them in every child" with scenarios {
 
     // Minutes 0 to 7 are each announced, and then the child's outcome is.
     expect values(lines, "params.lane").count(lane => lane == `"elm-park"`) == 9
+  })
+}
+
+test "a comparison's children go to their backups" with scenarios {
+  with_server(() => {
+    _ = send("a", call(0, "load", json.encode(wider_hillside())))
+    cards = [
+      card("elm", "park"),
+      card("oak", "clinic", backup: "park"),
+      card("ash", "school", backup: "clinic"),
+    ]
+
+    without_backups = cards.map(entry => card(entry.block, entry.shelter))
+    (given, ranking): (List<CardEntry>, List<Text>) = each(
+      (cards, ["1 oak-school 13", "1 school-clinic 13"]),
+      (without_backups, ["1 oak-school 13", "2 school-clinic 9"]),
+    )
+
+    params = `{"closures":["oak-school","school-clinic"],"cards":` + json.encode(given) + "}"
+    lines = send("a", call(1, "compare", params))
+    answer = json.parse(answer_to(1, lines)).at("result").decode<Comparison>()
+    expect values(lines, "result.baseline") == [finished(9, 70, 0)]
+    expect answer.ranking.map(entry => "{entry.rank} {entry.lane} {entry.minutes}") == ranking
+    expect answer.ranking.all(entry => entry.sheltered == 70 and entry.stranded == 0)
   })
 }
 

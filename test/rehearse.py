@@ -37,10 +37,13 @@ def test_the_largest_rehearsal_strands_as_many_as_the_plan():
     shelters = [card["shelter"] for card in cards]
     cards = [{"block": card["block"], "shelter": rng.choice(shelters), "start": rng.randrange(30)}
              for card in cards]
-    rehearsed = rehearse_in_seconds(neighborhood, closed=closed, cards=cards)["outcome"]
     planned = plan(neighborhood, closed)
-    assert rehearsed["stranded"] == planned["stranded"] == 50_000
-    assert rehearsed["minutes"] >= planned["minutes"]
+    with_backups = [{**card, "backup": rng.choice(sorted(set(shelters) - {card["shelter"]}))}
+                    for card in cards]
+    for given in [cards, with_backups]:
+        rehearsed = rehearse_in_seconds(neighborhood, closed=closed, cards=given)["outcome"]
+        assert rehearsed["stranded"] == planned["stranded"] == 50_000
+        assert rehearsed["minutes"] >= planned["minutes"]
 
 
 def numbered(people, ends, name_size=0):
@@ -64,6 +67,21 @@ def test_a_rehearsal_in_which_everyone_walks_alone_down_750_lanes():
     ends = [(i, 250, 1) for i in range(250)] + [(i, i + 1, 10_000) for i in range(250, 1000)]
     report = rehearse_in_seconds(numbered([400] * 250 + [0] * 750, ends))
     assert report["outcome"]["minutes"] == 399 + 1 + 750
+
+
+def test_a_rehearsal_in_which_everyone_queues_all_day_for_a_backup():
+    """Every card's shelter is closed off, and the 99 backups are all past one narrow lane."""
+    ends = [(i, 998, 1) for i in range(998)] + [(998, 999, 1)]
+    neighborhood = numbered([100] * 998 + [0, 0], ends + [(998, 1000, 1)])
+    for i in range(99):
+        neighborhood["shelters"].append({"name": f"s{i}", "size": 1 + i % 20})
+        neighborhood["lanes"].append(
+            {"name": f"to-s{i}", "from": "999", "to": f"s{i}", "minutes": 1, "capacity": 1})
+    neighborhood["shelters"][-1]["size"] = 100_000
+    cards = [{"block": str(i), "shelter": "1000", "backup": f"s{i % 99}"} for i in range(998)]
+    report = rehearse_in_seconds(neighborhood, closed=["l999"], cards=cards)
+    assert report["outcome"]["reason"] == "out_of_time"
+    assert all(block["diverted"] == 100 for block in report["blocks"])
 
 
 def test_the_longest_cards_can_be_written_out():
