@@ -25,12 +25,14 @@ pub type Cards = Frozen<List<Card?>>
 // Cards are written before anyone knows which lanes will be closed, so this takes no scenario.
 pub fn fill_in(neighborhood: Frozen<Neighborhood>, entries: [CardEntry]) -> Cards {
   claim if succeeds { hands_out(neighborhood, entries, result) }
+  claim if succeeds { adds_no_backup(neighborhood, entries, result) }
 
   places = neighborhood.places
   var guide = Guide { all_open: Scenario { neighborhood, closed: Set() } }
   var cards = List<Card?>.filled(places.size, none)
   for i, entry in entries {
     invariant hands_out(neighborhood, entries[..i], cards)
+    invariant adds_no_backup(neighborhood, entries, cards)
 
     block = places.find_where(place => not place.is_shelter and place.name == entry.block)
       else fail entry.mistake("there's no such block")
@@ -60,10 +62,28 @@ pub spec fn hands_out(neighborhood: Neighborhood, entries: [CardEntry], cards: [
   }
 }
 
+// Only a block that has an entry has a backup.
+spec fn adds_no_backup(neighborhood: Neighborhood, entries: [CardEntry], cards: [Card?]) -> Bool {
+  every block, card in cards {
+    card?.backup is none
+      or entries.any(entry => neighborhood.places.get(block)?.name == entry.block)
+  }
+}
+
 spec fn says(neighborhood: Neighborhood, card: Card, entry: CardEntry) -> Bool {
   card.start == entry.start
     and neighborhood.places.get(card.shelter)?.name == entry.shelter
+    and has_backup_of(neighborhood, card, entry)
     and if entry.lanes is some(names) { are_named(neighborhood, card.lanes, names) }
+}
+
+// The card has a backup just if the entry names one, and it's that shelter, which isn't its own.
+spec fn has_backup_of(neighborhood: Neighborhood, card: Card, entry: CardEntry) -> Bool {
+  backup = card.backup else return entry.backup is none
+  backup != card.shelter
+    and neighborhood.places.get(backup) is some(place)
+    and place.is_shelter
+    and entry.backup == place.name
 }
 
 spec fn are_named(neighborhood: Neighborhood, lanes: [Size], names: [Text]) -> Bool {
