@@ -117,6 +117,12 @@ def test_the_example_in_the_readme():
     assert [results[id]["outcome"]["minutes"] for id in [2, 3]] == [14, 9]
 
 
+def test_the_readmes_example_of_a_backup():
+    replies = replies_to(EXAMPLE.with_name("backup.jsonl").read_bytes())
+    results = {reply["id"]: reply["result"] for reply in replies}
+    assert [results[id]["outcome"]["minutes"] for id in [2, 3]] == [16, 14]
+
+
 if __name__ == "__main__":
     with running_server():
         run_tests(globals())
