@@ -38,3 +38,47 @@ README.md or NOTES.md allows each of these, and each was tried.
 - Misspelled, null, repeated and out-of-range parameters, odd ids and names, an empty neighborhood, and drills that end in minute 1,440 exactly.
 - Eight calls at once with a `load` and a cancel among them, a stranger's cancel, a repeated id, and a shutdown while busy, followed by a restart.
 - A rehearsal at the quotas with a backup on every card took 0.4 s, and comparing 20 closures of it took 9.
+
+## 2027-01-09, a second look
+One new bug, in when a plan sends people off. The slow planning above is still there, and isn't confined to crowded blocks. No count, finishing time or rank was found to be wrong.
+
+### Bug: a plan keeps people at home while their lane and shelter stand empty
+Block near is 1 minute from a hall and 2 from a park. Block far is 30 minutes beyond near. Pipe this into `python3 examples/send.py 127.0.0.1 9000`:
+
+    {"jsonrpc":"2.0","id":1,"method":"load","params":{"blocks":[{"name":"near","people":10},{"name":"far","people":10}],"shelters":[{"name":"hall","size":10},{"name":"park","size":100}],"lanes":[{"name":"far-near","from":"far","to":"near","minutes":30,"capacity":10},{"name":"near-hall","from":"near","to":"hall","minutes":1,"capacity":10},{"name":"near-park","from":"near","to":"park","minutes":2,"capacity":10}]}}
+    {"jsonrpc":"2.0","id":2,"method":"scenario","params":{"progress_every":0}}
+
+- **The right answer** has near's people set off for the park at once, and sheltered in minute 2. Nobody else uses that lane or the park, and the drill still ends in minute 31. A `rehearse` with cards for the same two routes does just that. NOTES.md allows a longer walk, and a timeline that lags because the plan has to leave a near shelter to others. That accounts for one minute here. No rule forbids the rest in so many words, but no association would tell a block to stay home for half an hour after an earthquake, to nobody's gain.
+- **The program** gave near's route `"enters":[29],"arrives":31`, and a `timeline` with nobody sheltered until minute 31. With far 300 minutes away, near waits for 299.
+- The wait can be outdoors too. Make the park's lane 1 minute long and start it at the hall, and near's people stand outside the empty hall from minute 1 to 30 before walking on.
+- It's common where walks are uneven. Of about 248,000 finished plans for up to 7 places, with lanes of 1 to 30 minutes, 3% had someone who could be sheltered at least 20 minutes sooner in the lane and shelter room that was left. In ten grids of 225 blocks, with lanes of 1 to 4 minutes, nobody could gain more than 6 on their own route.
+
+### More on the slow planning above
+A town with the same number in every block can take a minute. In the script above, use this:
+
+    w, n = 10, 900
+    ends = [(i, i + 1) for i in range(n) if (i + 1) % w] + [(i, i + w) for i in range(n - w)]
+    town = dict(
+        blocks=[dict(name=f"b{i}", people=100) for i in range(n)],
+        shelters=[dict(name=f"s{j}", size=950) for j in range(90)] + [dict(name="park", size=100000)],
+        lanes=[{"name": f"l{k}", "from": f"b{a}", "to": f"b{b}", "minutes": 1 + k * k % 11,
+                "capacity": 5 + k % 11} for k, (a, b) in enumerate(ends)]
+        + [{"name": f"d{j}", "from": f"b{17 * j % n}", "to": f"s{j}", "minutes": 1, "capacity": 100}
+           for j in range(90)]
+        + [{"name": "out", "from": "b0", "to": "park", "minutes": 15, "capacity": 200}])
+
+It took 54 s on an idle machine, where README.md gives 1 to 6, or 30 at most. With shelters of 100,000 it took 1 s. A branching town of only 20,000 people took 48 s. Of about 3,600 large towns, 23 took over 30 s.
+
+### Known gaps, for the owner to decide
+NOTES.md or README.md allows each of these, and each was tried.
+- **A refused `load` leaves the next call to answer for the old town.** Load a town of 10 people, and then one of 500 with a lane of 0 minutes. A `scenario` sent behind it says `finished`, with 10 sheltered and none stranded. If that `load` had no id, there's no error at all. Should a refused `load` leave no neighborhood?
+- **When room is short, cutting a block off can rank as harmless.** Blocks a and b have 10 people each, and lanes of 2 and 1 minutes to one shelter of 10. Closing a's only lane ties for last with closing a dead end, since 10 are stranded either way. The ranking doesn't show that a can no longer reach any shelter.
+- **A shutdown can drop answers.** With seven plans for 98,000 people and a comparison on one connection, two calls were answered as cut short. Then the connection was reset, and six got nothing.
+
+### What else was tried
+- About 3,200 random neighborhoods of up to 70 places, with lanes of up to 700 minutes. Each was planned whole, cut short at a random minute, and planned again with a cancel, which stopped half of them. Every plan was replayed, and checked for head-on meetings, loops and walking past spare room, and finished ones for who gets scarce room. A progress count agreed with the plan cut short in that minute, and no rehearsal beat its plan.
+- The large towns above were grids, trees, rings and towns split by a river, many of them short of room. None got an error, though the slowest were stopped at 45 s. No answer came more than 4 s after its last progress notice.
+- 148 large rehearsals with no backups got the same answers from a build made before backups were added.
+- A comparison with 2.8 million notices, and 6,000 loads with three calls each on one connection. Memory stayed under 25 MiB.
+- 17 MB of requests sent before reading, a small call beside 64 large ones (answered within 10 ms), and a line left unfinished for a minute.
+- CRLF, a byte order mark, bad UTF-8, control characters and emoji in names, very deep nesting, and numbers such as `10.0`, `1e1` and 2^64 + 10.
