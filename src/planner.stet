@@ -5,26 +5,39 @@
 // it meets someone who has no route yet. On the way it may undo steps that others had been given,
 // so an early choice never costs anyone their place or makes the drill longer.
 //
-// The search is A*, and a step costs the minutes that it spans, even if it's an undone one. Waiting
-// at home is free, so people don't crowd in front of a narrow lane.
-//
 // Whoever can be at a place in one minute can wait there for any later one. So a search only takes
 // the last chance to use each lane, and only comes back to a place in a later minute. Otherwise it
 // would try every place in every minute.
+//
+// Any path will do, so a search doesn't look for the shortest. It hurries toward the nearest people
+// who have no route, and has them leave as late as they can, so they don't crowd in front of a
+// narrow lane.
 import graph
 import ./minutes { Minutes }
-import ./neighborhood { Capacity, WalkingTime, max_blocks, max_minutes, max_shelters }
+import ./neighborhood { Capacity, WalkingTime, max_minutes }
 import ./scenario { Scenario }
-
-const max_nodes = (max_blocks + max_shelters) * (max_minutes + 1)
 
 // One direction of an open lane. Ways come in pairs, so the opposite of way n is `n ^ 1`.
 pub data Way { lane: Size, from: Size, to: Size, minutes: WalkingTime, capacity: Capacity }
 
 data Node { place: Size, minute: Size }
 
-// A step of a search, back to `node`. `way` is the one that's walked or undone, if there is one.
-data Step { node: Node, cost: Size, way: Size = 0 }
+// A search has found that someone at `node` could lead to one more being sheltered. `onward` is
+// none at the shelter itself.
+data Step { node: Node, onward: Onward? = none }
+
+// The way that's walked or undone, and the number of the step that it leads to.
+data Onward { way: Size, step: Size }
+
+// A step that a search has yet to go back from. It's enough to get to its place by `minute`.
+data Lead { step: Size, minute: Size, promise: Int }
+
+type Search {
+  steps: List<Step> = [],
+  leads: Heap<Lead> = Heap(),
+  // For each place, the first minute that's still worth trying.
+  untried: List<Size>,
+}
 
 // Once nobody else could arrive by `minute`, the first minute in which one more person could be at
 // each place. It's a minimum cut: every lane that could take them anywhere sooner is full.
@@ -47,8 +60,10 @@ pub type Planner {
   // For each way, the minutes in which anyone enters it, and those in which it has room for more.
   in_use: List<Minutes>,
   with_room: List<Minutes>,
-  // For each minute and place, the people who stay for the next minute. The last row is sheltered.
+  // For each place and minute, the people who stay for the next minute. The last are sheltered.
   staying: List<List<u32>>,
+  // For each place, the minutes after which nobody stays.
+  deserted: List<Minutes>,
   // For each place, a minute before which nobody without a route can get there, whatever is undone.
   // Searches skip those nodes, which keeps them to a thin band of the most recent minutes.
   earliest: List<Size>,
@@ -56,7 +71,8 @@ pub type Planner {
   pub readonly cut: Cut? = none,
   // For each place, the walking time from the nearest unrouted person, which steers the search.
   distances: List<u32> = [],
-  search: graph.Search = graph.Search.new(max_nodes),
+  // For each place, how often this minute's searches have tried it since it was last on a path.
+  misses: List<Size>,
 }
 
 pub fn Planner.new(scenario: Scenario) -> Planner {
@@ -85,18 +101,27 @@ pub fn Planner.new(scenario: Scenario) -> Planner {
     shelters,
     goal: scenario.neighborhood.population() - scenario.stranded(),
     unrouted: places.map(place => Size(place.people)),
-    staying: [List.filled(places.size, u32(0))],
+    staying: List.filled(places.size, List<u32>()),
+    deserted: List.filled(places.size, Minutes()),
     earliest: List.filled(places.size, Size(0)),
+    misses: List.filled(places.size, Size(0)),
   }
 
-  planner.add_minute_to_ways()
+  planner.begin_minute()
   planner.measure_distances()
   planner
 }
 
-fn Planner.add_minute_to_ways(edit self) {
-  for edit minutes in @with_room { minutes.set(@entering.size, true) }
+fn Planner.begin_minute(edit self) {
+  for edit minutes in @with_room { minutes.set(@minute, true) }
   @entering.push(List.filled(@ways.size, u16(0)))
+  for place in 0..@staying.size {
+    sheltered = @staying[place].last() else 0
+    @staying[place].push(sheltered)
+    @deserted[place].set(@minute, sheltered == 0)
+  }
+
+  @misses.fill(0)
 }
 
 fn Planner.measure_distances(edit self) {
@@ -115,9 +140,8 @@ pub fn Planner.is_done(self) -> Bool { @sheltered == @goal }
 pub fn Planner.allow_another_minute(edit self) {
   require @minute < max_minutes
 
-  @add_minute_to_ways()
-  @staying.push(copy @staying[@minute])
   @minute += 1
+  @begin_minute()
 }
 
 // Does one search's worth of work. Returns false once nobody else can arrive in the time allowed.
@@ -154,8 +178,7 @@ fn Planner.find_earliest(self) -> List<Size> {
     if minute > earliest[place] { continue }
 
     // Whoever was waiting here is free to leave, from when they began to wait.
-    var since = minute
-    while since > 0 and @staying[since - 1][place] > 0 { since -= 1 }
+    since = @deserted[place].last_until(minute - 1).map(last => last + 1) else 0
     earliest[place] = since
 
     for outward in @ways_from[place] {
@@ -183,97 +206,101 @@ fn Planner.first_chance(self, outward: Size, minute: Size) -> Size? {
 }
 
 fn Planner.room_left(self, shelter: Size) -> Int {
-  @scenario.neighborhood.places[shelter].room - Int(@staying[@minute][shelter])
+  @scenario.neighborhood.places[shelter].room - Int(@staying[shelter][@minute])
 }
 
-fn Planner.number_of(self, node: Node) -> Size { node.minute * @ways_from.size + node.place }
+// Returns a path that leads from a block with unrouted people to one of the shelters.
+fn Planner.search_back_from(edit self, shelters: [Size]) -> List<Step>? {
+  var search = Search { untried: copy @earliest }
+  for place in shelters {
+    @consider(edit search, Step { node: Node { place, minute: @minute } })
+  }
 
-fn Planner.node_at(self, number: Size) -> Node {
-  Node { place: number % @ways_from.size, minute: number / @ways_from.size }
-}
+  while search.leads.pop(is_more_promising) is some(lead) {
+    place = search.steps[lead.step].node.place
+    if lead.minute + 1 < search.untried[place] { continue }
+    if @unrouted[place] > 0 { return search.path_from(lead.step) }
+    @misses[place] += 1
 
-// Returns a path that leads back from one of the shelters to a block with unrouted people.
-fn Planner.search_back_from(edit self, shelters: [Size]) -> graph.ShortestPath? {
-  starts = shelters.map(place => graph.Step {
-    to: @number_of(Node { place, minute: @minute }),
-    cost: 0,
-    heuristic: @distances[place],
-  })
+    // Those who wait here could go instead, so it's enough to get here before their wait ends. That
+    // delays people, so it counts as no more promising.
+    until = @deserted[place].first_from(lead.minute) else @minute
+    if until > lead.minute { search.add_lead(place, Lead { ..lead, minute: until }) }
 
-  // allow(slow-guard): it visits each start once, as the search itself does.
-  @search.start(starts)
-  var untried = copy @earliest  // For each place, the first minute that's still worth trying.
-  while @search.next() is some((number, _)) {
-    node = @node_at(number)
-    if node.minute < untried[node.place] { continue }
-    if @unrouted[node.place] > 0 { return @search.paths.path(number) }
-    untried[node.place] = node.minute + 1
-    @step_back_from(node, untried)
+    for outward in @ways_from[place] {
+      (node, way) = @last_chance(outward, lead.minute) else continue
+      @consider(edit search, Step { node, onward: Onward { way, step: lead.step } })
+    }
   }
 
   none
 }
 
-// Someone can be here by not taking a wait from here, or by way of one of the lanes.
-fn Planner.step_back_from(edit self, node: Node, untried: [Size]) {
-  Node { place, minute } = node
-  if minute < @minute and @staying[minute][place] > 0 {
-    @consider(Step { node: Node { place, minute: minute + 1 }, cost: 1 })
-  }
+inline fn Planner.consider(self, edit search: Search, step: Step) {
+  Node { place, minute } = step.node
+  if minute < search.untried[place] { return }
+  search.add_lead(place, Lead { step: search.steps.size, minute, promise: @promise(step.node) })
+  search.steps.push(step)
+}
 
-  for i in 0..@ways_from[place].size {
-    step = @last_chance(@ways_from[place][i], minute) else continue
-    if step.node.minute >= untried[step.node.place] { @consider(step) }
-  }
+fn Search.add_lead(edit self, place: Size, lead: Lead) {
+  @untried[place] = lead.minute + 1
+  @leads.push(lead, is_more_promising)
+}
+
+// The weights only affect speed, and were chosen by timing the towns of slow/towns.py. Without the
+// misses, each of a minute's searches would wander into the same jams as the last.
+fn Planner.promise(self, node: Node) -> Int {
+  node.minute - 2 * Int(@distances[node.place]) - 10 * @misses[node.place]
+}
+
+fn is_more_promising(a: Lead, b: Lead) -> Bool { (a.promise, a.step) > (b.promise, b.step) }
+
+fn Search.path_from(self, first: Size) -> List<Step> {
+  var path: List<Step> = [@steps[first]]
+  while path[path.size - 1].onward is some(onward) { path.push(@steps[onward.step]) }
+  path
 }
 
 // The latest that someone could be at the far end of `outward`, and so have someone at its near end
 // by `minute`. They either walk in, or take over from the last people to walk out, who then stay.
+// It also returns the way that's walked or undone.
 //
 // Nobody walks in until those people are through. So nobody meets others head-on, and each
 // direction in turn has the lane's whole capacity.
-inline fn Planner.last_chance(self, outward: Size, minute: Size) -> Step? {
+inline fn Planner.last_chance(self, outward: Size, minute: Size) -> (Node, Size)? {
   Way { to: place, minutes, .. } = @ways[outward]
   inward = outward ^ 1
   last_out = @in_use[outward].last_until(minute)
   clear_from = last_out.map(start => start + minutes) else 0
   if @with_room[inward].last_until(minute - minutes) is some(start) and start >= clear_from {
-    return Step { node: Node { place, minute: start }, cost: minute - start, way: inward }
+    return (Node { place, minute: start }, inward)
   }
 
-  stay = minute - try last_out
-  Step { node: Node { place, minute: clear_from }, cost: stay + minutes, way: outward }
-}
-
-inline fn Planner.consider(edit self, step: Step) {
-  _ = @search.relax(graph.Step {
-    to: @number_of(step.node),
-    cost: u32(step.cost),
-    edge: u32(step.way),
-    heuristic: @distances[step.node.place],
-  })
+  if last_out is none { none } else { (Node { place, minute: clear_from }, outward) }
 }
 
 // What a step of a path changes. An undone step frees people who had been given it.
 type Move =
   | wait(place: Size, from: Size, until: Size)
-  | undo_wait(Node)
+  | undo_wait(place: Size, from: Size, until: Size)
   | walk(way: Size, start: Size)
   | undo_walk(way: Size, start: Size)
 
-fn Planner.moves_along(self, nodes: [Node], ways: [u32]) -> List<Move> {
-  var moves = List<Move>()
-  for i, way in ways {
-    (from, to) = (nodes[i + 1], nodes[i])
-    if from.place == to.place {
-      moves.push(:undo_wait(to))
-    } else if @ways[way].from == from.place {
-      moves.push(:walk(way, from.minute))
-      moves.push(:wait(to.place, from.minute + @ways[way].minutes, to.minute))
+fn Planner.moves_along(self, path: [Step]) -> List<Move> {
+  var moves = List<Move>(), now = 0
+  for step in path {
+    Node { place, minute } = step.node
+    if now < minute { moves.push(:wait(place, now, minute)) }
+    if now > minute { moves.push(:undo_wait(place, minute, now)) }
+
+    Onward { way, .. } = step.onward else break
+    if @ways[way].from == place {
+      now = minute + @ways[way].minutes
+      moves.push(:walk(way, minute))
     } else {
-      start = from.minute - @ways[way].minutes
-      moves.push(:undo_walk(way, start))
-      moves.push(:wait(to.place, start, to.minute))
+      now = minute - @ways[way].minutes
+      moves.push(:undo_walk(way, now))
     }
   }
 
@@ -281,29 +308,27 @@ fn Planner.moves_along(self, nodes: [Node], ways: [u32]) -> List<Move> {
 }
 
 // Routes as many people as the path has room for.
-fn Planner.send_along(edit self, path: graph.ShortestPath) {
-  nodes = path.nodes.map(number => @node_at(number))
-  shelter = nodes[0].place
-  home = nodes[nodes.size - 1]
-  moves = @moves_along(nodes, path.edges)
+fn Planner.send_along(edit self, path: [Step]) {
+  (home, shelter) = (path[0].node.place, path[path.size - 1].node.place)
+  moves = @moves_along(path)
 
-  var people = min(@unrouted[home.place], @room_left(shelter))
+  var people = min(@unrouted[home], @room_left(shelter))
   for move in moves {
     if @limit_of(move) is some(limit) { people = min(people, limit) }
   }
 
-  @unrouted[home.place] -= people
-  @make(:wait(home.place, 0, home.minute), people)
+  @unrouted[home] -= people
   for move in moves { @make(move, people) }
-  @staying[@minute][shelter] += u32(people)
+  @add_stayers(shelter, @minute, @minute + 1, people)
   @sheltered += people
-  if @unrouted[home.place] == 0 { @measure_distances() }
+  for step in path { @misses[step.node.place] = 0 }
+  if @unrouted[home] == 0 { @measure_distances() }
 }
 
 fn Planner.limit_of(self, move: Move) -> Int? {
   match move {
     :wait(_, _, _) => none
-    :undo_wait(node) => Int(@staying[node.minute][node.place])
+    :undo_wait(place, from, until) => Int(try @staying[place][from..until].min())
     :walk(way, start) => @ways[way].capacity - Int(@entering[start][way])
     :undo_walk(way, start) => Int(@entering[start][way])
   }
@@ -311,12 +336,18 @@ fn Planner.limit_of(self, move: Move) -> Int? {
 
 fn Planner.make(edit self, move: Move, people: Size) {
   match move {
-    :wait(place, from, until) => {
-      for minute in from..until { @staying[minute][place] += u32(people) }
-    }
-    :undo_wait(node) => @staying[node.minute][node.place] -= u32(people)
+    :wait(place, from, until) => @add_stayers(place, from, until, people)
+    :undo_wait(place, from, until) => @add_stayers(place, from, until, -people)
     :walk(way, start) => @add_walkers(way, start, people)
     :undo_walk(way, start) => @add_walkers(way, start, -people)
+  }
+}
+
+fn Planner.add_stayers(edit self, place: Size, from: Size, until: Size, change: Int) {
+  for minute in from..until {
+    people = Int(@staying[place][minute]) + change
+    @staying[place][minute] = u32(people)
+    @deserted[place].set(minute, people == 0)
   }
 }
 
