@@ -277,11 +277,11 @@ pub fn Crowd.enter(edit self, number: Size, lane_number: Size) -> Size {
   walkers = @split(number, entering)
   edit party = @parties[walkers]
   spec leg = Leg {
-    lane: lane_number,
-    from: place,
-    to: far_end,
-    start: @minute,
-    end: @minute + minutes,
+    lane: u16(lane_number),
+    from: u16(place),
+    to: u16(far_end),
+    start: u32(@minute),
+    end: u32(@minute + minutes),
   }
 
   party.legs = proof_only(party.legs + [leg])

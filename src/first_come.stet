@@ -153,8 +153,8 @@ fn Seating.spare_room(self, leg: Leg) -> Size {
 fn Seating.walk_to(self, shelter: Size, paths: graph.ShortestPaths) -> List<Leg> {
   path = paths.path(shelter) else panic("the shelter wasn't reached")
   path.edges.map(number => {
-    Way { lane, from, to, minutes, .. } = @ways[number]
-    end = paths.cost(to) else panic("a place on the path wasn't reached")
-    Leg { lane, from, to, start: end - minutes, end }
+    way = @ways[number]
+    end = paths.cost(way.to) else panic("a place on the path wasn't reached")
+    way.leg(end - way.minutes)
   })
 }

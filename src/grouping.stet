@@ -27,7 +27,18 @@ pub fn groups_of(planner: Planner) -> List<Group> {
     }
   }
 
-  parties_at.flatten().map(party => Group { people: party.people, legs: party.legs })
+  var groups = List<Group>()
+  for parties in take parties_at {
+    for party in take parties { groups.push(party.into_group()) }
+  }
+
+  groups
+}
+
+fn Party.into_group(take self) -> Group {
+  var legs = take @legs
+  legs.shrink_to_fit()
+  Group { people: @people, legs }
 }
 
 // The newest arrivals leave first, so people do their waiting at home where they can, and whoever
@@ -44,6 +55,6 @@ fn Party.walk(edit self, way: Way, start: Size) {
   if @legs.find_where(leg => leg.from == way.to) is some(first_left) {
     @legs.truncate(first_left)
   } else {
-    @legs.push(Leg { lane: way.lane, from: way.from, to: way.to, start, end: start + way.minutes })
+    @legs.push(way.leg(start))
   }
 }

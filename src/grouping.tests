@@ -33,7 +33,7 @@ fn expect_a_plan_after_every_search(scenario: Scenario) {
   var planner = Planner(scenario)
   loop {
     plan = plan_of(planner)
-    expect plan.census(planner.minute).sheltered == planner.sheltered
+    expect plan.timeline(planner.minute)[planner.minute].sheltered == planner.sheltered
     expect plan.sheltered() == planner.sheltered
     expect plan.finishing_minute() == if planner.is_done() { planner.minute } else { none }
     expect_no_harm(plan)

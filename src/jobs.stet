@@ -173,7 +173,10 @@ fn Job.report(self) -> RawJson {
   }
 
   routed = @route(@scenario, none)
-  cores.compute(() => json.encode_raw(Report(routed.conclude()))) else fail Abandoned {}
+  cores.compute(() => {
+    report = Report(routed.conclude())  // The plan is freed before the JSON is written.
+    json.encode_raw(report)
+  }) else fail Abandoned {}
 }
 
 // A child runs inside its parent's task and under its id, so one cancel reaches them all.

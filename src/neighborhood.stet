@@ -48,6 +48,7 @@ pub type Neighborhood {
   pub readonly lanes: List<Lane>,
   lane_numbers: Map<Text, Size>,
 }
+  claim @places.size <= max_blocks + max_shelters and @lanes.size <= max_lanes
   claim every lane in @lanes { lane.from < @places.size and lane.to < @places.size }
   claim every place in @places { place.people == 0 or place.room == 0 }
   claim is_numbering(@lane_numbers, @lanes.map(lane => lane.name))

@@ -1,7 +1,7 @@
 // A plan that has passed the safety check, and where it has everyone in each minute.
 import json { Json }
 import ./ceiling { arrived_by, headcount, no_plan_shelters_more, population }
-import ./safety { Group }
+import ./safety { Group, Leg }
 import ./scenario { Scenario, strands }
 
 // Anyone who isn't in a group stays at home. A plan that was cut short leaves more people there
@@ -35,56 +35,76 @@ pub data Census is Json {
   stranded: Size,
 }
 
-type Activity = waiting | walking | sheltered
-
-fn activity(group: Group, minute: Size) -> Activity {
-  if minute >= group.arrival() { return :sheltered }
-  if minute < group.departure() { return :waiting }
-  if group.legs.any(leg => leg.start <= minute < leg.end) { :walking } else { :waiting }
+pub spec fn Plan.is_counted_by(self, census: Census, minute: Int) -> Bool {
+  // Every person is counted exactly once.
+  census.waiting + census.walking + census.sheltered + census.stranded == population(@scenario)
+    and census.stranded == @stranded
+    and census.minute == minute
+    // Nobody counts as sheltered before arriving, and everybody does afterward.
+    and census.sheltered == arrived_by(@groups, minute)
+    // Those who are in a lane are walking, and so anyone else who has yet to arrive is waiting.
+    and census.walking == in_lanes(@groups, minute)
 }
 
-pub fn Plan.census(self, minute: Size) -> Census {
-  // Every person is counted exactly once.
-  claim result.waiting + result.walking + result.sheltered + result.stranded
-    == population(@scenario)
-  claim result.stranded == @stranded and result.minute == minute
+// This goes over each group once, since a large plan is too slow to go over for every minute.
+pub fn Plan.timeline(self, last_minute: Size) -> List<Census> {
+  claim result.size == last_minute + 1
+  claim every minute, census in result { @is_counted_by(census, minute) }
 
-  // Nobody counts as sheltered before arriving, and everybody does afterward.
-  claim result.sheltered == arrived_by(@groups, minute)
-
-  // Those who are in a lane are walking, and so anyone else who has yet to arrive is waiting.
-  claim result.walking == in_lanes(@groups, minute)
-
-  var census = Census { minute, waiting: @unplanned, walking: 0, sheltered: 0, stranded: @stranded }
+  var walking = List.filled(last_minute + 1, 0), sheltered = List.filled(last_minute + 1, 0)
   for i, group in @groups {
-    invariant census.waiting + census.walking + census.sheltered
-      == @unplanned + @groups[..i].sum(counted => counted.people)
+    invariant every minute, people in walking { people == in_lanes(@groups[..i], minute) }
+    invariant every minute, people in sheltered { people == arrived_by(@groups[..i], minute) }
 
-    proof legs_are_in_order(@scenario, group)
-    match activity(group, minute) {
-      :waiting => census.waiting += group.people
-      :walking => census.walking += group.people
-      :sheltered => census.sheltered += group.people
-    }
+    count_walkers(edit walking, @scenario, group)
+    add_between(edit sheltered, group.arrival(), last_minute + 1, group.people)
   }
 
-  census
-}
-
-spec fn in_lanes(groups: [Group], minute: Size) -> Int {
-  groups.sum(group => if group.legs.any(leg => leg.start <= minute < leg.end) {
-    group.people
-  } else {
-    0
+  not_stranded = @sheltered() + @unplanned
+  List.filled_by(last_minute + 1, minute => Census {
+    minute,
+    waiting: not_stranded - walking[minute] - sheltered[minute],
+    walking: walking[minute],
+    sheltered: sheltered[minute],
+    stranded: @stranded,
   })
 }
 
-// Nobody is in a lane before setting off, or after arriving.
-proof fn legs_are_in_order(scenario: Scenario, group: Group) {
-  require safety.uses_only_open_lanes(scenario, group), safety.never_jumps(group)
-  claim every leg in group.legs {
-    group.departure() <= leg.start and leg.end <= group.arrival()
+fn count_walkers(edit walking: [Int], scenario: Scenario, group: Group) {
+  proved require safety.uses_only_open_lanes(scenario, group), safety.never_jumps(group)
+  claim every minute, people in walking {
+    people
+      == (old walking)[minute] + if is_in_a_lane(group.legs, minute) { group.people } else { 0 }
   }
+
+  for i, leg in group.legs {
+    invariant every minute, people in walking {
+      people
+        == (old walking)[minute]
+          + if is_in_a_lane(group.legs[..i], minute) { group.people } else { 0 }
+    }
+
+    invariant i == 0 or every earlier in group.legs[..i] { earlier.end <= group.legs[i - 1].end }
+
+    add_between(edit walking, leg.start, leg.end, group.people)
+  }
+}
+
+// Adds to the counts of the minutes in `from..until`, as far as the timeline goes.
+fn add_between(edit counts: [Int], from: Size, until: Size, people: Size) {
+  claim every minute, count in counts {
+    count == (old counts)[minute] + if from <= minute < until { people } else { 0 }
+  }
+
+  for minute in from..min(until, counts.size) { counts[minute] += people }
+}
+
+spec fn is_in_a_lane(legs: [Leg], minute: Int) -> Bool {
+  legs.any(leg => leg.start <= minute < leg.end)
+}
+
+spec fn in_lanes(groups: [Group], minute: Int) -> Int {
+  groups.sum(group => if is_in_a_lane(group.legs, minute) { group.people } else { 0 })
 }
 
 pub spec fn Plan.leaves_nobody_out(self) -> Bool {

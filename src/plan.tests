@@ -3,12 +3,12 @@ import tasks
 import ./safety { Leg }
 import ./samples { hillside_closing }
 
-fn from_oak(start: Size) -> Group {
+fn from_oak(start: u32) -> Group {
   Group { people: 10, legs: [Leg { lane: 1, from: 1, to: 2, start, end: start + 2 }] }
 }
 
 // These people leave in minute 0, and may have to wait at oak.
-fn from_elm(leaves_oak: Size) -> Group {
+fn from_elm(leaves_oak: u32) -> Group {
   first = Leg { lane: 0, from: 0, to: 1, start: 0, end: 1 }
   Group { people: 4, legs: [first, from_oak(leaves_oak).legs[0]] }
 }
@@ -19,7 +19,7 @@ fn counts(census: Census) -> List<Int> {
 
 test "people are walking while they're in a lane, and waiting before and between lanes" {
   plan = Plan(hillside_closing([2]), [from_oak(1), from_elm(2)])
-  expect List.filled_by(5, minute => counts(plan.census(minute)))
+  expect plan.timeline(4).map(counts)
     == [[36, 4, 0, 10], [30, 10, 0, 10], [26, 14, 0, 10], [26, 4, 10, 10], [26, 0, 14, 10]]
 }
 

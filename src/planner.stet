@@ -15,10 +15,16 @@
 import graph
 import ./minutes { Minutes }
 import ./neighborhood { Capacity, WalkingTime, max_minutes }
+import ./safety { Leg }
 import ./scenario { Scenario }
 
 // One direction of an open lane. Ways come in pairs, so the opposite of way n is `n ^ 1`.
 pub data Way { lane: Size, from: Size, to: Size, minutes: WalkingTime, capacity: Capacity }
+
+pub fn Way.leg(self, start: Size) -> Leg {
+  end = start + @minutes
+  Leg { lane: u16(@lane), from: u16(@from), to: u16(@to), start: u32(start), end: u32(end) }
+}
 
 data Node { place: Size, minute: Size }
 

@@ -16,16 +16,17 @@ pub data Report is Json {
   timeline: List<Census>,
 }
 
+// A large plan's routes have millions of lanes between them, so they share the names.
 pub data Route {
   block: Text,
   shelter: Text,
-  lanes: List<Text>,
+  lanes: List<Frozen<Text>>,
   people: Size,
   groups: List<Departure>,
 }
 
 // `enters` has the minute in which the group enters each of its route's lanes.
-pub data Departure { people: Size, enters: List<Size>, arrives: Size }
+pub data Departure { people: Size, enters: List<u32>, arrives: Size }
 
 pub data ShelterUse { shelter: Text, people: Size, size: Size }
 pub data BlockCount { block: Text, people: Size }
@@ -38,7 +39,7 @@ pub fn Report.new(drill: Drill) -> Report {
   claim result.outcome == drill.outcome
 
   // The timeline has the plan's count for each minute, up to the outcome's last.
-  claim every minute, census in result.timeline { census == drill.plan.census(minute) }
+  claim every minute, census in result.timeline { drill.plan.is_counted_by(census, minute) }
   claim result.timeline.size - 1 == match drill.outcome {
     :finished(finished) => finished.minutes
     :cut_short(part) => part.minutes_planned
@@ -59,30 +60,41 @@ pub fn Report.new(drill: Drill) -> Report {
     bottlenecks: drill.bottlenecks.map(
       found => name_bottlenecks(found, plan.scenario.neighborhood)
     ),
-    timeline: List.filled_by(last_minute + 1, minute => plan.census(minute)),
+    timeline: plan.timeline(last_minute),
   }
 }
 
 // Routes go by block, and then by their first departure.
 fn routes(plan: Plan) -> List<Route> {
   neighborhood = plan.scenario.neighborhood
-  var routes = Map<(Size, List<Size>), Route>()
-  for group in plan.groups.sorted_by(group => (group.home(), group.departure(), group.arrival())) {
-    lanes = group.legs.map(leg => leg.lane)
-    edit route = routes.get_or_insert_by((group.home(), lanes), () => Route {
-      block: neighborhood.places[group.home()].name,
-      shelter: neighborhood.places[group.shelter()].name,
-      lanes: lanes.map(lane => neighborhood.lanes[lane].name),
-      people: 0,
-      groups: [],
-    })
+  names = neighborhood.lanes.map(lane => Frozen.of(lane.name))
+  in_order = List.filled_by(plan.groups.size, number => number).sorted_by(number => {
+    group = plan.groups[number]
+    (group.home(), group.departure(), group.arrival())
+  })
 
+  var routes = List<Route>(), route_numbers = Map<(Size, List<u16>), Size>()
+  for number in in_order {
+    group = plan.groups[number]
+    lanes = group.legs.map(leg => leg.lane)
+    route_number = route_numbers.get_or_insert((group.home(), lanes), routes.size)
+    if route_number == routes.size {
+      routes.push(Route {
+        block: neighborhood.places[group.home()].name,
+        shelter: neighborhood.places[group.shelter()].name,
+        lanes: lanes.map(lane => names[lane]),
+        people: 0,
+        groups: [],
+      })
+    }
+
+    edit route = routes[route_number]
     route.people += group.people
     enters = group.legs.map(leg => leg.start)
     route.groups.push(Departure { people: group.people, enters, arrives: group.arrival() })
   }
 
-  routes.values()
+  routes
 }
 
 fn arrivals(plan: Plan) -> List<Size> {

@@ -70,11 +70,19 @@ fn groups_on(route: Route, neighborhood: Neighborhood) -> List<Group> {
   route.groups.map(departure => {
     var at = place_named(route.block, neighborhood), legs = List<Leg>()
     for i, name in route.lanes {
-      number = neighborhood.lanes.find_where(lane => lane.name == name) else panic("no such lane")
+      number =
+        neighborhood.lanes.find_where(lane => lane.name == name.value) else panic("no such lane")
       lane = neighborhood.lanes[number]
       to = if at == lane.from { lane.to } else { lane.from }
       start = departure.enters[i]
-      legs.push(Leg { lane: number, from: at, to, start, end: start + lane.minutes })
+      legs.push(Leg {
+        lane: u16(number),
+        from: u16(at),
+        to: u16(to),
+        start,
+        end: start + u32(lane.minutes),
+      })
+
       at = to
     }
 

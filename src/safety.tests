@@ -2,11 +2,11 @@ import ./samples { hillside_closing }
 
 const elm_to_oak = Leg { lane: 0, from: 0, to: 1, start: 0, end: 1 }
 
-fn oak_to_school(start: Size) -> Leg { Leg { lane: 1, from: 1, to: 2, start, end: start + 2 } }
+fn oak_to_school(start: u32) -> Leg { Leg { lane: 1, from: 1, to: 2, start, end: start + 2 } }
 
-fn from_oak(people: Size, start: Size) -> Group { Group { people, legs: [oak_to_school(start)] } }
+fn from_oak(people: Size, start: u32) -> Group { Group { people, legs: [oak_to_school(start)] } }
 
-fn from_elm(people: Size, start: Size) -> Group {
+fn from_elm(people: Size, start: u32) -> Group {
   Group { people, legs: [Leg { ..elm_to_oak, start, end: start + 1 }, oak_to_school(start + 1)] }
 }
 

@@ -136,7 +136,7 @@ pub fn planned(scenario: Scenario, deadline: Size = max_minutes) -> Planner {
 
 pub fn expect_no_harm(plan: Plan) {
   for group in plan.groups {
-    expect Set.of(group.legs.map(leg => leg.to) + [group.home()]).size == group.legs.size + 1
+    expect Set.of(group.legs.map(leg => Size(leg.to)) + [group.home()]).size == group.legs.size + 1
   }
 
   // Nobody meets anyone head-on in a lane.
