@@ -1,9 +1,15 @@
 // Turns the planner's counts for each lane and minute into groups, each with a whole walk.
+import bitset { BitSet }
 import ./planner { Planner, Way }
 import ./safety { Group, Leg }
 
 // People who have walked together so far. They have no legs while they're still at home.
-data Party { people: Size, legs: List<Leg> = [] }
+data Party {
+  people: Size,
+  legs: List<Leg> = [],
+  // The places that they've ever left, which saves searching a long walk at every step.
+  has_left: BitSet = BitSet(),
+}
 
 // Plays the planner's minutes through, and follows who ends up where.
 pub fn groups_of(planner: Planner) -> List<Group> {
@@ -47,12 +53,13 @@ fn take_newest(edit parties: List<Party>, at_most: Size) -> Party {
   edit newest = parties[parties.size - 1]
   if newest.people <= at_most { return parties.remove(parties.size - 1) }
   newest.people -= at_most
-  Party { people: at_most, legs: newest.legs }
+  Party { ..newest, people: at_most }
 }
 
 // People who would come back to a place wait there instead, which only frees room in the lanes.
 fn Party.walk(edit self, way: Way, start: Size) {
-  if @legs.find_where(leg => leg.from == way.to) is some(first_left) {
+  @has_left.add(way.from)
+  if @has_left.has(way.to) and @legs.find_where(leg => leg.from == way.to) is some(first_left) {
     @legs.truncate(first_left)
   } else {
     @legs.push(way.leg(start))

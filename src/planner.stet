@@ -254,10 +254,11 @@ fn Search.add_lead(edit self, place: Size, lead: Lead) {
   @leads.push(lead, is_more_promising)
 }
 
-// The weights only affect speed, and were chosen by timing the towns of slow/towns.py. Without the
-// misses, each of a minute's searches would wander into the same jams as the last.
+// This is the latest that anyone could leave home to be at the node, less a penalty, without which
+// each of a minute's searches would wander into the same jams as the last. Its weight only affects
+// speed, and slow/towns.py shows how.
 fn Planner.promise(self, node: Node) -> Int {
-  node.minute - 2 * Int(@distances[node.place]) - 10 * @misses[node.place]
+  node.minute - Int(@distances[node.place]) - 20 * @misses[node.place]
 }
 
 fn is_more_promising(a: Lead, b: Lead) -> Bool { (a.promise, a.step) > (b.promise, b.step) }
