@@ -150,3 +150,37 @@ test "an area is short of room exactly if open lanes lead from it to a shelter" 
     }
   }
 }
+
+// Far's people take 31 minutes to reach the hall, so near's have to leave it to them.
+fn near_and_far(to_park: (Str, Str, Int, Int)) -> Report {
+  lanes = [("far", "near", 30, 10), ("near", "hall", 1, 10), to_park]
+  report_on(closing(build([("near", 10), ("far", 10)], [("hall", 10), ("park", 100)], lanes)))
+}
+
+fn departures(report: Report, block: Str, shelter: Str) -> List<Departure> {
+  report.routes
+    .filter(route => route.block == block and route.shelter == shelter)
+    .flat_map(route => route.groups)
+}
+
+test "people aren't kept at home while their lane and their shelter stand empty" {
+  report = near_and_far(("near", "park", 2, 10))
+  expect report.outcome is :finished(drill.Finished { minutes: 31, sheltered: 20, stranded: 0 })
+  expect departures(report, "far", "hall")
+    == [Departure { people: 10, enters: [0, 30], arrives: 31 }]
+  expect departures(report, "near", "park") == [Departure { people: 10, enters: [0], arrives: 2 }]
+  expect report.timeline.map(census => Int(census.sheltered)) == [0, 0] + List.filled(29, 10) + [20]
+}
+
+test "they only wait at home for as long as their lane is busy" {
+  report = near_and_far(("near", "park", 2, 4))
+  expect departures(report, "near", "park").map(group => (group.people, group.arrives))
+    == [(4, 2), (4, 3), (2, 4)]
+}
+
+test "nor do they stand outside one shelter on their way to another" {
+  report = near_and_far(("hall", "park", 1, 10))
+  expect report.outcome is :finished(drill.Finished { minutes: 31, .. })
+  expect departures(report, "near", "park")
+    == [Departure { people: 10, enters: [0, 1], arrives: 2 }]
+}
