@@ -7,6 +7,7 @@ import ./grouping
 import ./neighborhood { max_minutes }
 import ./plan { Plan, ends_in }
 import ./planner { Planner }
+import ./promptness { is_prompt }
 import ./safety { Group }
 import ./scenario { Scenario, strands }
 
@@ -37,6 +38,7 @@ pub type Drill {
 }
   claim describes(@outcome, @plan.scenario, @plan.groups)
   claim cannot_be_beaten(@outcome, @plan.scenario)
+  claim if @outcome is :finished(_) { is_prompt(@plan.scenario, @plan.groups) }
 
 // The outcome's figures are those of these groups, and count everyone once. It's finished exactly
 // when they hold everyone who isn't stranded.

@@ -1,6 +1,6 @@
 import ./drill { Drill, Finished }
 import ./plan { Plan }
-import ./samples { build, closing, expect_no_harm, random_scenario }
+import ./samples { build, closing, expect_no_harm, has_room, random_scenario }
 import ./scenario { Scenario }
 
 fn finished(scenario: Scenario) -> Drill {
@@ -34,21 +34,6 @@ test "that holds too when the first to arrive move on to another shelter" {
   expect (sheltered_from(whole.plan, 0), sheltered_from(whole.plan, 1)) == (10, 3)
 }
 
-// Whether one more person could enter the lane from this end, without getting in anyone's way.
-fn has_room(plan: Plan, number: Size, from: Size, start: Size) -> Bool {
-  lane = plan.scenario.neighborhood.lanes[number]
-  var entering = 0
-  for group in plan.groups {
-    for leg in group.legs {
-      if leg.lane != number { continue }
-      if leg.from != from and leg.start < start + lane.minutes and start < leg.end { return false }
-      if leg.start == start { entering += group.people }
-    }
-  }
-
-  entering < lane.capacity and not plan.scenario.closed.has(number)
-}
-
 // Follows those who are left at home down every lane that has room for them, a minute at a time.
 fn expect_nobody_at_home_to_beat_a_guest(plan: Plan) {
   neighborhood = plan.scenario.neighborhood
@@ -62,7 +47,7 @@ fn expect_nobody_at_home_to_beat_a_guest(plan: Plan) {
       for (from, to) in [(lane.from, lane.to), (lane.to, lane.from)] {
         if reached.get(from) is some(since)
             and since <= minute
-            and has_room(plan, number, from, minute) {
+            and has_room(plan.scenario, plan.groups, number, from, minute) {
           end = minute + lane.minutes
           reached[to] = min(reached.get(to) else end, end)
         }

@@ -6,6 +6,7 @@ import ./neighborhood {
 }
 import ./plan { Plan }
 import ./planner { Planner }
+import ./safety { Group }
 import ./scenario { Scenario }
 
 // Each lane is (from, to, minutes, capacity), and is named "from-to".
@@ -132,6 +133,27 @@ pub fn planned(scenario: Scenario, deadline: Size = max_minutes) -> Planner {
     if planner.is_done() or planner.minute == deadline { return planner }
     planner.allow_another_minute()
   }
+}
+
+// Whether one more person could enter the lane from this end, without getting in anyone's way.
+pub fn has_room(
+  scenario: Scenario,
+  groups: [Group],
+  number: Size,
+  from: Size,
+  start: Size,
+) -> Bool {
+  lane = scenario.neighborhood.lanes[number]
+  var entering = 0
+  for group in groups {
+    for leg in group.legs {
+      if leg.lane != number { continue }
+      if leg.from != from and leg.start < start + lane.minutes and start < leg.end { return false }
+      if leg.start == start { entering += group.people }
+    }
+  }
+
+  entering < lane.capacity and not scenario.closed.has(number)
 }
 
 pub fn expect_no_harm(plan: Plan) {

@@ -1,0 +1,32 @@
+import ./drill
+import ./plan { Plan }
+import ./samples { has_room, random_scenario }
+
+// Takes one person out of the plan, and walks them down their route a minute at a time.
+fn soonest_arrival(plan: Plan, number: Size) -> Size {
+  var others = copy plan.groups
+  others[number].people -= 1
+  others.retain(group => group.people > 0)
+
+  var now = 0
+  for leg in plan.groups[number].legs {
+    while not has_room(plan.scenario, others, leg.lane, leg.from, now) { now += 1 }
+    now += leg.end - leg.start
+  }
+
+  now
+}
+
+fn expect_no_needless_wait(scenario: Scenario) {
+  plan = drill.route(scenario, 1_440, _ => {}, () => none).conclude().plan
+  for number, group in plan.groups { expect group.arrival() == soonest_arrival(plan, number) }
+}
+
+test "nobody in a finished plan could arrive sooner by their own route" (seed: u32) {
+  expect_no_needless_wait(random_scenario(seed))
+}
+
+test "nobody could in a fixed three thousand neighborhoods either" {
+  set_time_limit(120s)
+  for seed in 0..3_000 { expect_no_needless_wait(random_scenario(u32(seed))) }
+}
