@@ -22,7 +22,7 @@ pub fn find(planner: Planner) -> Bottlenecks? {
 // The lane that's full for longest comes first.
 fn full_lanes(planner: Planner, cut: Cut) -> List<FullLane> {
   var lanes = List<FullLane>()
-  for way in planner.ways {
+  for way in planner.traffic.ways {
     // In these minutes someone could be at the lane's start, but couldn't get through it.
     full_minutes = cut.earliest[way.to] - way.minutes - cut.earliest[way.from]
     if full_minutes > 0 {

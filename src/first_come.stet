@@ -6,17 +6,13 @@
 // who can beat them. That changes no shelter's count, and it ends because arrivals only get
 // earlier.
 import graph
-import ./planner { Planner, Way }
+import ./planner { Planner }
 import ./safety { Group, Leg }
+import ./traffic { Traffic }
 
 type Seating {
-  ways: List<Way>,
-  ways_from: List<List<Size>>,
-  // For each lane and the place that it's entered from, the way's number.
-  way_numbers: Map<(Size, Size), Size>,
+  traffic: Traffic,
   last_minute: Size,
-  // For each way and minute, the people who enter it then.
-  entering: List<List<u16>>,
   // For each place, its people who have no route.
   at_home: List<Size>,
   // For each place, the groups that are sheltered there, with the last to arrive on top.
@@ -40,15 +36,9 @@ pub fn give_room(planner: Planner, take groups: List<Group>) -> List<Group> {
 
 fn Seating.new(planner: Planner) -> Seating {
   places = planner.scenario.neighborhood.places
-  var way_numbers = Map<(Size, Size), Size>()
-  for number, way in planner.ways { way_numbers[(way.lane, way.from)] = number }
-
   Seating {
-    ways: planner.ways,
-    ways_from: planner.ways_from,
-    way_numbers,
+    traffic: Traffic.of(planner.scenario, planner.minute, []),
     last_minute: planner.minute,
-    entering: List.filled(planner.ways.size, List.filled(planner.minute + 1, u16(0))),
     at_home: places.map(place => Size(place.people)),
     guests: List.filled(places.size, Heap<Group>()),
   }
@@ -56,17 +46,9 @@ fn Seating.new(planner: Planner) -> Seating {
 
 fn is_later(a: Group, b: Group) -> Bool { a.arrival() > b.arrival() }
 
-fn Seating.way_of(self, leg: Leg) -> Size {
-  @way_numbers.get((leg.lane, leg.from)) else panic("a leg isn't on an open lane")
-}
-
 fn Seating.admit(edit self, take group: Group) {
   @at_home[group.home()] -= group.people
-  for leg in group.legs {
-    way = @way_of(leg)
-    @entering[way][leg.start] += u16(group.people)
-  }
-
+  @traffic.add_along(group.legs, group.people)
   shelter = group.shelter()
   @guests[shelter].push(group, is_later)
 }
@@ -76,11 +58,7 @@ fn Seating.turn_away(edit self, shelter: Size, at_most: Size) -> Size {
   var last = @guests[shelter].pop(is_later) else panic("the shelter is empty")
   people = min(last.people, at_most)
   @at_home[last.home()] += people
-  for leg in last.legs {
-    way = @way_of(leg)
-    @entering[way][leg.start] -= u16(people)
-  }
-
+  @traffic.add_along(last.legs, -people)
   last.people -= people
   if last.people > 0 { @guests[shelter].push(last, is_later) }
   people
@@ -97,7 +75,7 @@ fn Seating.swap_some(edit self, edit search: graph.Search) -> Bool {
 
       // An earlier swap may have taken the people or the lanes that this one needs.
       var spare = @at_home[legs[0].from]
-      for leg in legs { spare = min(spare, @spare_room(leg)) }
+      for leg in legs { spare = min(spare, @traffic.spare_room(leg)) }
       if spare == 0 { continue }
       people = @turn_away(shelter, spare)
       @admit(Group { people, legs })
@@ -115,45 +93,20 @@ fn Seating.find_quickest_walks(self, edit search: graph.Search) {
   // allow(slow-guard): it visits each start once, as the search itself does.
   search.start(homes.map(home => graph.Step { to: home, cost: 0 }))
   while search.next() is some((place, now)) {
-    for number in @ways_from[place] {
-      way = @ways[number]
+    for number in @traffic.ways_from[place] {
+      way = @traffic.ways[number]
       arrives_before = search.paths.cost(way.to) else @last_minute
-      start = @first_opening(number, now, arrives_before - way.minutes) else continue
+      start = @traffic.first_opening(number, now, arrives_before - way.minutes) else continue
       cost = u32(start + way.minutes - now)
       _ = search.relax(graph.Step { to: way.to, cost, edge: u32(number) })
     }
   }
 }
 
-// The first minute in `from..until` in which the way has room, and nobody would be met head-on.
-fn Seating.first_opening(self, way: Size, from: Size, until: Int) -> Size? {
-  Way { minutes, capacity, .. } = @ways[way]
-  var start = from
-  while start < until {
-    if @entering[way][start] == capacity {
-      start += 1
-      continue
-    }
-
-    first = max(start - minutes + 1, 0)
-    oncoming = @entering[way ^ 1][first..start + minutes].find_last_where(people => people > 0)
-      else return start
-    start = first + oncoming + minutes
-  }
-
-  none
-}
-
-fn Seating.spare_room(self, leg: Leg) -> Size {
-  way = @way_of(leg)
-  if @first_opening(way, leg.start, leg.start + 1) is none { return 0 }
-  @ways[way].capacity - Int(@entering[way][leg.start])
-}
-
 fn Seating.walk_to(self, shelter: Size, paths: graph.ShortestPaths) -> List<Leg> {
   path = paths.path(shelter) else panic("the shelter wasn't reached")
   path.edges.map(number => {
-    way = @ways[number]
+    way = @traffic.ways[number]
     end = paths.cost(way.to) else panic("a place on the path wasn't reached")
     way.leg(end - way.minutes)
   })

@@ -1,7 +1,8 @@
 // Turns the planner's counts for each lane and minute into groups, each with a whole walk.
 import bitset { BitSet }
-import ./planner { Planner, Way }
+import ./planner { Planner }
 import ./safety { Group, Leg }
+import ./traffic { Way }
 
 // People who have walked together so far. They have no legs while they're still at home.
 data Party {
@@ -20,9 +21,9 @@ pub fn groups_of(planner: Planner) -> List<Group> {
   }
 
   var arrivals = List.filled(planner.minute + 1, List<(Size, Party)>())
-  for minute, entering in planner.entering {
+  for minute, entering in planner.traffic.entering {
     for (place, party) in replace(edit arrivals[minute], []) { parties_at[place].push(party) }
-    for number, way in planner.ways {
+    for number, way in planner.traffic.ways {
       var places_left = Int(entering[number])
       while places_left > 0 {
         var party = take_newest(edit parties_at[way.from], places_left)

@@ -14,17 +14,9 @@
 // narrow lane.
 import graph
 import ./minutes { Minutes }
-import ./neighborhood { Capacity, WalkingTime, max_minutes }
-import ./safety { Leg }
+import ./neighborhood { max_minutes }
 import ./scenario { Scenario }
-
-// One direction of an open lane. Ways come in pairs, so the opposite of way n is `n ^ 1`.
-pub data Way { lane: Size, from: Size, to: Size, minutes: WalkingTime, capacity: Capacity }
-
-pub fn Way.leg(self, start: Size) -> Leg {
-  end = start + @minutes
-  Leg { lane: u16(@lane), from: u16(@from), to: u16(@to), start: u32(start), end: u32(end) }
-}
+import ./traffic { Traffic, Way }
 
 data Node { place: Size, minute: Size }
 
@@ -51,8 +43,7 @@ pub data Cut { minute: Size, earliest: List<Size> }
 
 pub type Planner {
   pub readonly scenario: Scenario,
-  pub readonly ways: List<Way>,
-  pub readonly ways_from: List<List<Size>>,
+  pub readonly traffic: Traffic,
   pub readonly shelters: List<Size>,
   // The time allowed so far.
   pub readonly minute: Size = 0,
@@ -61,11 +52,6 @@ pub type Planner {
   pub readonly goal: Size,
   // For each place, its people who have no route yet.
   pub readonly unrouted: List<Size>,
-  // For each minute and way, the people who enter it then.
-  pub readonly entering: List<List<u16>>,
-  // For each way, the minutes in which anyone enters it, and those in which it has room for more.
-  in_use: List<Minutes>,
-  with_room: List<Minutes>,
   // For each place and minute, the people who stay for the next minute. The last are sheltered.
   staying: List<List<u32>>,
   // For each place, the minutes after which nobody stays.
@@ -83,15 +69,6 @@ pub type Planner {
 
 pub fn Planner.new(scenario: Scenario) -> Planner {
   places = scenario.neighborhood.places
-  var ways = List<Way>(), ways_from = List.filled(places.size, List<Size>())
-  for number, lane in scenario.neighborhood.lanes {
-    if scenario.closed.has(number) { continue }
-    for (from, to) in [(lane.from, lane.to), (lane.to, lane.from)] {
-      ways_from[from].push(ways.size)
-      ways.push(Way { lane: number, from, to, minutes: lane.minutes, capacity: lane.capacity })
-    }
-  }
-
   var shelters = List<Size>()
   for number, place in places {
     if place.is_shelter { shelters.push(number) }
@@ -99,11 +76,7 @@ pub fn Planner.new(scenario: Scenario) -> Planner {
 
   var planner = Planner {
     scenario,
-    entering: [],
-    in_use: List.filled(ways.size, Minutes()),
-    with_room: List.filled(ways.size, Minutes()),
-    ways,
-    ways_from,
+    traffic: Traffic(scenario),
     shelters,
     goal: scenario.neighborhood.population() - scenario.stranded(),
     unrouted: places.map(place => Size(place.people)),
@@ -119,8 +92,7 @@ pub fn Planner.new(scenario: Scenario) -> Planner {
 }
 
 fn Planner.begin_minute(edit self) {
-  for edit minutes in @with_room { minutes.set(@minute, true) }
-  @entering.push(List.filled(@ways.size, u16(0)))
+  @traffic.add_minute()
   for place in 0..@staying.size {
     sheltered = @staying[place].last() else 0
     @staying[place].push(sheltered)
@@ -131,11 +103,11 @@ fn Planner.begin_minute(edit self) {
 }
 
 fn Planner.measure_distances(edit self) {
-  count = @ways_from.size
-  network = graph.Network.from_edges(count, @ways.map(way => (Int(way.from), Int(way.to))))
+  count = @traffic.ways_from.size
+  network = graph.Network.from_edges(count, @traffic.ways.map(way => (Int(way.from), Int(way.to))))
     else panic("a lane leads out of the neighborhood")
   homes = List.filled_by(count, place => place).filter(place => @unrouted[place] > 0)
-  paths = network.shortest_paths(homes, @ways.map(way => u32(way.minutes)))
+  paths = network.shortest_paths(homes, @traffic.ways.map(way => u32(way.minutes)))
 
   // In an area with nobody left to route, there's nothing to steer toward.
   @distances = List.filled_by(count, place => u32(paths.cost(place) else 0))
@@ -187,8 +159,8 @@ fn Planner.find_earliest(self) -> List<Size> {
     since = @deserted[place].last_until(minute - 1).map(last => last + 1) else 0
     earliest[place] = since
 
-    for outward in @ways_from[place] {
-      to = @ways[outward].to
+    for outward in @traffic.ways_from[place] {
+      to = @traffic.ways[outward].to
       if @first_chance(outward, since) is some(arrival) and arrival < earliest[to] {
         earliest[to] = arrival
         to_visit.push(Node { place: to, minute: arrival }, is_sooner)
@@ -205,9 +177,10 @@ fn is_sooner(a: Node, b: Node) -> Bool { a.minute < b.minute }
 // end. They either walk out, or take over from the next people to walk in, who then needn't set
 // off.
 fn Planner.first_chance(self, outward: Size, minute: Size) -> Size? {
-  minutes = @ways[outward].minutes
-  by_walking = @with_room[outward].first_from(minute).map(start => start + minutes)
-  by_taking_over = @in_use[outward ^ 1].first_from(max(minute - minutes, 0)) else return by_walking
+  minutes = @traffic.ways[outward].minutes
+  by_walking = @traffic.with_room[outward].first_from(minute).map(start => start + minutes)
+  by_taking_over =
+    @traffic.in_use[outward ^ 1].first_from(max(minute - minutes, 0)) else return by_walking
   min(by_taking_over, by_walking else by_taking_over)
 }
 
@@ -233,7 +206,7 @@ fn Planner.search_back_from(edit self, shelters: [Size]) -> List<Step>? {
     until = @deserted[place].first_from(lead.minute) else @minute
     if until > lead.minute { search.add_lead(place, Lead { ..lead, minute: until }) }
 
-    for outward in @ways_from[place] {
+    for outward in @traffic.ways_from[place] {
       (node, way) = @last_chance(outward, lead.minute) else continue
       @consider(edit search, Step { node, onward: Onward { way, step: lead.step } })
     }
@@ -276,11 +249,12 @@ fn Search.path_from(self, first: Size) -> List<Step> {
 // Nobody walks in until those people are through. So nobody meets others head-on, and each
 // direction in turn has the lane's whole capacity.
 inline fn Planner.last_chance(self, outward: Size, minute: Size) -> (Node, Size)? {
-  Way { to: place, minutes, .. } = @ways[outward]
+  Way { to: place, minutes, .. } = @traffic.ways[outward]
   inward = outward ^ 1
-  last_out = @in_use[outward].last_until(minute)
+  last_out = @traffic.in_use[outward].last_until(minute)
   clear_from = last_out.map(start => start + minutes) else 0
-  if @with_room[inward].last_until(minute - minutes) is some(start) and start >= clear_from {
+  if @traffic.with_room[inward].last_until(minute - minutes) is some(start)
+      and start >= clear_from {
     return (Node { place, minute: start }, inward)
   }
 
@@ -302,11 +276,11 @@ fn Planner.moves_along(self, path: [Step]) -> List<Move> {
     if now > minute { moves.push(:undo_wait(place, minute, now)) }
 
     Onward { way, .. } = step.onward else break
-    if @ways[way].from == place {
-      now = minute + @ways[way].minutes
+    if @traffic.ways[way].from == place {
+      now = minute + @traffic.ways[way].minutes
       moves.push(:walk(way, minute))
     } else {
-      now = minute - @ways[way].minutes
+      now = minute - @traffic.ways[way].minutes
       moves.push(:undo_walk(way, now))
     }
   }
@@ -336,8 +310,8 @@ fn Planner.limit_of(self, move: Move) -> Int? {
   match move {
     :wait(_, _, _) => none
     :undo_wait(place, from, until) => Int(try @staying[place][from..until].min())
-    :walk(way, start) => @ways[way].capacity - Int(@entering[start][way])
-    :undo_walk(way, start) => Int(@entering[start][way])
+    :walk(way, start) => @traffic.ways[way].capacity - Int(@traffic.entering[start][way])
+    :undo_walk(way, start) => Int(@traffic.entering[start][way])
   }
 }
 
@@ -345,8 +319,8 @@ fn Planner.make(edit self, move: Move, people: Size) {
   match move {
     :wait(place, from, until) => @add_stayers(place, from, until, people)
     :undo_wait(place, from, until) => @add_stayers(place, from, until, -people)
-    :walk(way, start) => @add_walkers(way, start, people)
-    :undo_walk(way, start) => @add_walkers(way, start, -people)
+    :walk(way, start) => @traffic.add_walkers(way, start, people)
+    :undo_walk(way, start) => @traffic.add_walkers(way, start, -people)
   }
 }
 
@@ -356,11 +330,4 @@ fn Planner.add_stayers(edit self, place: Size, from: Size, until: Size, change: 
     @staying[place][minute] = u32(people)
     @deserted[place].set(minute, people == 0)
   }
-}
-
-fn Planner.add_walkers(edit self, way: Size, start: Size, change: Int) {
-  people = Int(@entering[start][way]) + change
-  @entering[start][way] = u16(people)
-  @in_use[way].set(start, people > 0)
-  @with_room[way].set(start, people < @ways[way].capacity)
 }
