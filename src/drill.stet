@@ -4,12 +4,14 @@ import ./bottlenecks { Bottlenecks }
 import ./ceiling { headcount, is_too_soon, no_plan_shelters_more, population }
 import ./first_come
 import ./grouping
+import ./hurrying
 import ./neighborhood { max_minutes }
 import ./plan { Plan, ends_in }
 import ./planner { Planner }
 import ./promptness { is_prompt }
 import ./safety { Group }
 import ./scenario { Scenario, strands }
+import ./traffic { Traffic }
 
 pub type TimeLimit = Int where 0 <= it <= max_minutes
 pub type StopReason = out_of_time | canceled | shutting_down
@@ -98,14 +100,40 @@ pub fn Routed.conclude(self) -> Drill {
   claim is_true_of(result.outcome, @scenario)
 
   var groups = grouping.groups_of(@planner)
-  if @planner.is_done() { groups = first_come.give_room(@planner, groups) }
+  if @planner.is_done() { @settle(edit groups) }
 
   plan = Plan(@scenario, groups)
+  Drill { outcome: @outcome_of(plan), plan, bottlenecks: bottlenecks.find(@planner) }
+}
+
+// The outcome that `conclude` would give, without settling who arrives when.
+pub fn Routed.outcome(self) -> Outcome {
+  claim is_true_of(result, @scenario)
+
+  @outcome_of(Plan(@scenario, grouping.groups_of(@planner)))
+}
+
+// Each of the two steps can leave lane room that the other could use. They only ever make arrivals
+// earlier, so this ends.
+fn Routed.settle(self, edit groups: List<Group>) {
+  var traffic = Traffic.of(@scenario, @planner.minute, groups)
+  loop {
+    while hurrying.move_some_up(edit traffic, edit groups) {}
+    if not first_come.give_room(@scenario, edit traffic, edit groups) { break }
+  }
+
+  grouping.join_alike(edit groups)
+}
+
+fn Routed.outcome_of(self, plan: Plan) -> Outcome {
+  proved require identical(plan.scenario, @scenario)
+  claim describes(result, @scenario, plan.groups) and cannot_be_beaten(result, @scenario)
+
   if plan.last_arrival() > @planner.minute { panic("the plan takes more time than was allowed") }
 
   sheltered = plan.sheltered()
   stranded = plan.stranded
-  outcome: Outcome = if plan.finishing_minute() is some(minutes) {
+  if plan.finishing_minute() is some(minutes) {
     if minutes > 0 { @check_too_soon(minutes - 1, sheltered) }
     :finished(Finished { minutes, sheltered, stranded })
   } else {
@@ -119,8 +147,6 @@ pub fn Routed.conclude(self) -> Drill {
       stranded,
     })
   }
-
-  Drill { outcome, plan, bottlenecks: bottlenecks.find(@planner) }
 }
 
 // The planner's cut has to show that it missed no quicker plan. Only a bug there can cause the

@@ -80,5 +80,8 @@ test "nor can it finish with a plan that's slower than it needs to be" {
 
   expect planner.is_done()
   routed = Routed { scenario, planner, stop_reason: none }
-  expect tasks.isolated(() => routed.conclude().outcome) fails tasks.StopReport { .. }
+  expect tasks.isolated(() => routed.outcome()) fails tasks.StopReport { .. }
+
+  // This plan is only slow because people wait, so moving them up mends it.
+  expect routed.conclude().outcome == :finished(Finished { minutes: 5, sheltered: 50, stranded: 0 })
 }

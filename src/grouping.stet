@@ -48,6 +48,18 @@ fn Party.into_group(take self) -> Group {
   Group { people: @people, legs }
 }
 
+// People who have come to make the same walk in the same minutes are one group.
+pub fn join_alike(edit groups: List<Group>) {
+  groups.sort_with((a, b) => a.legs < b.legs)
+  for group in replace(edit groups, []) {
+    if edit groups.last() is some(last) and last.legs == group.legs {
+      last.people += group.people
+    } else {
+      groups.push(group)
+    }
+  }
+}
+
 // The newest arrivals leave first, so people do their waiting at home where they can, and whoever
 // reaches a shelter first gets to stay.
 fn take_newest(edit parties: List<Party>, at_most: Size) -> Party {

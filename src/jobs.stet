@@ -187,7 +187,7 @@ fn Job.run_child(self, scenario: Scenario, cards: Cards?, closure: Size?) -> Out
     @rehearse(scenario, given, closure).outcome
   } else {
     routed = @route(scenario, closure)
-    cores.compute(() => routed.conclude().outcome) else fail Abandoned {}
+    cores.compute(() => routed.outcome()) else fail Abandoned {}
   }
 
   calls.post_notice(rpc.notice_line("child", @notice(closure).put("outcome", outcome)))

@@ -5,7 +5,7 @@ import ./scenario { Scenario }
 
 // A walk down one lane, which is entered in minute `start` and left in minute `end`. A large plan
 // has millions of these, so the fields are narrow.
-pub data Leg { lane: u16, from: u16, to: u16, start: u32, end: u32 }
+pub data Leg is Ordered { lane: u16, from: u16, to: u16, start: u32, end: u32 }
 
 // People who walk together from their block to a shelter. They may wait between two legs.
 pub data Group { people: Size, legs: List<Leg> } where legs.size > 0

@@ -93,6 +93,17 @@ pub fn Traffic.first_opening(self, way: Size, from: Size, until: Int) -> Size? {
   none
 }
 
+// The last such minute in `from..=latest`.
+pub fn Traffic.last_opening(self, way: Size, from: Size, latest: Int) -> Size? {
+  var until = latest
+  while @with_room[way].last_until(until) is some(start) and start >= from {
+    oncoming = @last_oncoming(way, start) else return start
+    until = oncoming - @ways[way].minutes
+  }
+
+  none
+}
+
 // Of those whom one would meet by entering the way in `start`, when the last set off.
 fn Traffic.last_oncoming(self, way: Size, start: Size) -> Size? {
   minutes = @ways[way].minutes
