@@ -103,7 +103,13 @@ pub fn Routed.conclude(self) -> Drill {
   if @planner.is_done() { @settle(edit groups) }
 
   plan = Plan(@scenario, groups)
-  Drill { outcome: @outcome_of(plan), plan, bottlenecks: bottlenecks.find(@planner) }
+  outcome = @outcome_of(plan)
+  if outcome is :finished(whole)
+      and not promptness.keeps_nobody_waiting(@scenario, plan.groups, whole.minutes) {
+    panic("the plan keeps someone waiting without need")
+  }
+
+  Drill { outcome, plan, bottlenecks: bottlenecks.find(@planner) }
 }
 
 // The outcome that `conclude` would give, without settling who arrives when.

@@ -1,6 +1,7 @@
 import ./drill
+import ./grouping
 import ./plan { Plan }
-import ./samples { has_room, random_scenario }
+import ./samples { has_room, planned, random_scenario }
 
 // Takes one person out of the plan, and walks them down their route a minute at a time.
 fn soonest_arrival(plan: Plan, number: Size) -> Size {
@@ -29,4 +30,18 @@ test "nobody in a finished plan could arrive sooner by their own route" (seed: u
 test "nobody could in a fixed three thousand neighborhoods either" {
   set_time_limit(120s)
   for seed in 0..3_000 { expect_no_needless_wait(random_scenario(u32(seed))) }
+}
+
+test "the check passes just the plans that the slow model does, before anyone is moved up" {
+  var refused = 0
+  for seed in 0..3_000 {
+    planner = planned(random_scenario(u32(seed)))
+    plan = Plan(planner.scenario, grouping.groups_of(planner))
+    soonest = List.filled_by(plan.groups.size, number => soonest_arrival(plan, number))
+    passes = keeps_nobody_waiting(plan.scenario, plan.groups, planner.minute)
+    expect passes == (soonest == plan.groups.map(group => group.arrival()))
+    if not passes { refused += 1 }
+  }
+
+  expect refused > 100
 }
