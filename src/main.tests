@@ -608,3 +608,39 @@ test "an empty list of cards is rehearsed too, beside calls that are planned" wi
     }
   })
 }
+
+// The hall has room for ten, so every closure strands as many as live in a.
+fn ranking_when_short_of_room(in_a: Int, params: Str) -> List<Text> {
+  town = describe(
+    [("a", in_a), ("b", 10), ("x", 0)],
+    [("hall", 10)],
+    [("a", "hall", 2, 10), ("b", "hall", 1, 10), ("b", "x", 1, 10)],
+  )
+
+  _ = send("a", call(0, "load", json.encode(town)))
+  values(send("a", call(1, "compare", params)), "result.ranking")
+}
+
+test "cutting a block off ranks ahead of closing a dead end, though as many are stranded"
+    with scenarios {
+  with_server(() => {
+    (params, dead_end_minutes) = each((`{}`, "1"), (`{"cards":[]}`, "2"))
+    expect ranking_when_short_of_room(10, params) == [
+      `[{"rank":1,"lane":"b-hall","minutes":2,"sheltered":10,"stranded":10,"cut_off":10},`
+        + `{"rank":2,"lane":"a-hall","minutes":1,"sheltered":10,"stranded":10,"cut_off":10},`
+        + `{"rank":3,"lane":"b-x","minutes":`
+        + dead_end_minutes
+        + `,"sheltered":10,"stranded":10,"cut_off":0}]`,
+    ]
+  })
+}
+
+test "cutting more people off ranks ahead of a longer drill" with scenarios {
+  with_server(() => {
+    expect ranking_when_short_of_room(30, `{}`) == [
+      `[{"rank":1,"lane":"a-hall","minutes":1,"sheltered":10,"stranded":30,"cut_off":30},`
+        + `{"rank":2,"lane":"b-hall","minutes":2,"sheltered":10,"stranded":30,"cut_off":10},`
+        + `{"rank":3,"lane":"b-x","minutes":1,"sheltered":10,"stranded":30,"cut_off":0}]`,
+    ]
+  })
+}
