@@ -1,5 +1,5 @@
 import ./drill { Finished, TimeLimit }
-import ./samples { hillside_closing, random_scenario }
+import ./samples { cards_for, hillside_closing, is_drawn_as_shelter, random_scenario }
 
 // It stops once `children` of them have run, counting the baseline.
 fn compare(
@@ -63,10 +63,7 @@ test "a rank is one more than the number of worse closures, and the untried are 
 ) {
   baseline = random_scenario(seed)
   lanes = baseline.neighborhood.lanes
-  closures = List
-    .filled_by(lanes.size, lane => Size(lane))
-    .filter(lane => not baseline.closed.has(lane))
-    .reversed()
+  closures = open_lanes(baseline).reversed()
   comparison = compare(baseline, closures, time_limit, 1 + Int(children))
   for entry in comparison.ranking {
     worse = comparison.ranking.count(
@@ -77,4 +74,63 @@ test "a rank is one more than the number of worse closures, and the untried are 
 
   untried = closures[min(Int(children), closures.size)..]
   expect comparison.not_started == untried.map(lane => lanes[lane].name)
+}
+
+// Spreads out from the shelters along the open lanes, and counts whoever isn't reached.
+fn count_cut_off(baseline: Scenario, closure: Str) -> Int {
+  neighborhood = baseline.neighborhood
+  var is_reached = neighborhood.places.map(is_drawn_as_shelter)
+  for _ in neighborhood.places {
+    for number, lane in neighborhood.lanes {
+      if baseline.closed.has(number) or lane.name == closure { continue }
+      if is_reached[lane.from] or is_reached[lane.to] {
+        is_reached[lane.from] = true
+        is_reached[lane.to] = true
+      }
+    }
+  }
+
+  var cut_off = 0
+  for number, place in neighborhood.places {
+    if not is_reached[number] { cut_off += place.people }
+  }
+
+  cut_off
+}
+
+fn open_lanes(scenario: Scenario) -> List<Size> {
+  List
+    .filled_by(scenario.neighborhood.lanes.size, lane => Size(lane))
+    .filter(lane => not scenario.closed.has(lane))
+}
+
+fn compare_rehearsals(baseline: Scenario) -> Comparison {
+  cards = cards_for(baseline)
+  run(
+    baseline,
+    cards,
+    open_lanes(baseline),
+    (scenario, _, _) => rehearsal.run(scenario, cards, 999, _ => {}, () => none).outcome,
+    () => false,
+  )
+}
+
+test "of two closures that strand as many, the one that cuts more people off ranks ahead" {
+  set_time_limit(120s)
+  has_cards = each(false, true)
+  for seed in 0..500 {
+    baseline = random_scenario(u32(seed))
+    comparison = if has_cards {
+      compare_rehearsals(baseline)
+    } else {
+      compare(baseline, open_lanes(baseline))
+    }
+
+    entries = comparison.ranking.map(entry => (entry, count_cut_off(baseline, entry.lane)))
+    for (a, cut_off_by_a) in entries {
+      for (b, cut_off_by_b) in entries {
+        if a.stranded == b.stranded and cut_off_by_a > cut_off_by_b { expect a.rank < b.rank }
+      }
+    }
+  }
 }
