@@ -4,7 +4,7 @@ import ./cards { Cards }
 import ./drill { Finished, Outcome }
 import ./ranking { Trial }
 import ./rehearsal
-import ./scenario { Scenario }
+import ./scenario { Scenario, cuts_off }
 
 pub type Status = finished | cut_short
 
@@ -17,7 +17,15 @@ pub data Comparison is Json {
   not_started: List<Text>,
 }
 
-pub data RankedClosure { rank: Size, lane: Text, minutes: Size, sheltered: Size, stranded: Size }
+pub data RankedClosure {
+  rank: Size,
+  lane: Text,
+  minutes: Size,
+  sheltered: Size,
+  stranded: Size,
+  cut_off: Size,
+}
+
 pub data UnrankedClosure { lane: Text, outcome: Outcome }
 
 // `run_child` is given a scenario, the cards, and the lane that it adds to the closed ones, which
@@ -71,10 +79,12 @@ pub fn run<E>(
     invariant every j, trial in trials {
       trial.lane == closures[j]
         and is_outcome_of_closing(baseline, cards, trial.lane, trial.outcome)
+        and is_cut_off_by_closing(baseline, trial.lane, trial.cut_off)
     }
 
     if should_stop() { break }
-    trials.push(Trial { lane, outcome: run_child(baseline.also_closing(lane), cards, lane) })
+    child = baseline.also_closing(lane)
+    trials.push(Trial { lane, cut_off: child.cut_off(), outcome: run_child(child, cards, lane) })
   }
 
   lanes = baseline.neighborhood.lanes
@@ -89,6 +99,7 @@ pub fn run<E>(
       minutes: entry.finished.minutes,
       sheltered: entry.finished.sheltered,
       stranded: entry.finished.stranded,
+      cut_off: entry.cut_off,
     }),
     cut_short: order.cut_short.map(trial => UnrankedClosure {
       lane: lanes[trial.lane].name,
@@ -110,7 +121,20 @@ spec fn name_of(scenario: Scenario, lane: Size) -> Text? {
   scenario.neighborhood.lanes.get(lane)?.name
 }
 
-// The outcome is true of the baseline with this lane closed too, and nothing else changed.
+// The child is the baseline with this lane closed too, and nothing else changed.
+spec fn also_closes(child: Scenario, baseline: Scenario, lane: Size) -> Bool {
+  identical(child.neighborhood, baseline.neighborhood) and every other: Size {
+    child.closed.has(other) == (other == lane or baseline.closed.has(other))
+  }
+}
+
+spec fn is_cut_off_by_closing(baseline: Scenario, lane: Size, count: Size) -> Bool {
+  opaque
+  any child: Scenario {
+    also_closes(child, baseline, lane) and cuts_off(child, count)
+  }
+}
+
 spec fn is_outcome_of_closing(
   baseline: Scenario,
   cards: Cards?,
@@ -119,11 +143,7 @@ spec fn is_outcome_of_closing(
 ) -> Bool {
   opaque
   any child: Scenario {
-    identical(child.neighborhood, baseline.neighborhood)
-      and (every other: Size {
-        child.closed.has(other) == (other == lane or baseline.closed.has(other))
-      })
-      and is_true_of(outcome, child, cards)
+    also_closes(child, baseline, lane) and is_true_of(outcome, child, cards)
   }
 }
 
@@ -141,6 +161,7 @@ spec fn is_ranked_entry_for(
 
   name_of(baseline, lane) == entry.lane
     and is_outcome_of_closing(baseline, cards, lane, :finished(figures))
+    and is_cut_off_by_closing(baseline, lane, entry.cut_off)
 }
 
 spec fn is_unranked_entry_for(
@@ -163,7 +184,6 @@ spec fn mentions(comparison: Comparison, name: Text?) -> Bool {
 spec fn is_in_order_of_harm(entries: [RankedClosure]) -> Bool {
   (every i in 1..entries.size { entries[i - 1].rank <= entries[i].rank })
     and every a in entries, b in entries {
-      (a.rank < b.rank)
-        == if a.stranded == b.stranded { a.minutes > b.minutes } else { a.stranded > b.stranded }
+      (a.rank < b.rank) == ((a.stranded, a.cut_off, a.minutes) > (b.stranded, b.cut_off, b.minutes))
     }
 }

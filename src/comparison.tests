@@ -30,16 +30,30 @@ test "each lane is closed by itself, and the worst comes first" {
   expect comparison.status == :finished
   expect comparison.baseline == :finished(Finished { minutes: 5, sheltered: 50, stranded: 0 })
   expect comparison.ranking == [
-    RankedClosure { rank: 1, lane: "elm-park", minutes: 5, sheltered: 40, stranded: 10 },
-    RankedClosure { rank: 2, lane: "oak-school", minutes: 13, sheltered: 50, stranded: 0 },
-    RankedClosure { rank: 3, lane: "elm-oak", minutes: 9, sheltered: 50, stranded: 0 },
+    RankedClosure {
+      rank: 1,
+      lane: "elm-park",
+      minutes: 5,
+      sheltered: 40,
+      stranded: 10,
+      cut_off: 0,
+    },
+    RankedClosure {
+      rank: 2,
+      lane: "oak-school",
+      minutes: 13,
+      sheltered: 50,
+      stranded: 0,
+      cut_off: 0,
+    },
+    RankedClosure { rank: 3, lane: "elm-oak", minutes: 9, sheltered: 50, stranded: 0, cut_off: 0 },
   ]
 }
 
 test "the baseline's closed lanes stay closed in every child" {
   comparison = compare(hillside_closing([2]), [0, 1])
-  expect comparison.ranking.map(entry => (entry.lane, entry.stranded))
-    == [("oak-school", 50), ("elm-oak", 30)]
+  expect comparison.ranking.map(entry => (entry.lane, entry.stranded, entry.cut_off))
+    == [("oak-school", 50, 50), ("elm-oak", 30, 30)]
 }
 
 test "a child that runs out of time is listed apart, and the comparison isn't finished" {
@@ -67,9 +81,11 @@ test "a rank is one more than the number of worse closures, and the untried are 
   comparison = compare(baseline, closures, time_limit, 1 + Int(children))
   for entry in comparison.ranking {
     worse = comparison.ranking.count(
-      other => (other.stranded, other.minutes) > (entry.stranded, entry.minutes)
+      other => (other.stranded, other.cut_off, other.minutes)
+        > (entry.stranded, entry.cut_off, entry.minutes)
     )
     expect entry.rank == 1 + worse
+    expect entry.cut_off == count_cut_off(baseline, entry.lane)
   }
 
   untried = closures[min(Int(children), closures.size)..]
@@ -128,6 +144,7 @@ test "of two closures that strand as many, the one that cuts more people off ran
 
     entries = comparison.ranking.map(entry => (entry, count_cut_off(baseline, entry.lane)))
     for (a, cut_off_by_a) in entries {
+      expect a.cut_off == cut_off_by_a
       for (b, cut_off_by_b) in entries {
         if a.stranded == b.stranded and cut_off_by_a > cut_off_by_b { expect a.rank < b.rank }
       }

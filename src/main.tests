@@ -257,9 +257,9 @@ test "a comparison reports each child, and then ranks them" with scenarios {
       1,
       [
         `{"status":"finished","baseline":` + finished(5, 50, 0) + `,"ranking":[`,
-        `{"rank":1,"lane":"elm-park","minutes":5,"sheltered":40,"stranded":10},`,
-        `{"rank":2,"lane":"oak-school","minutes":13,"sheltered":50,"stranded":0},`,
-        `{"rank":3,"lane":"elm-oak","minutes":9,"sheltered":50,"stranded":0}],`,
+        `{"rank":1,"lane":"elm-park","minutes":5,"sheltered":40,"stranded":10,"cut_off":0},`,
+        `{"rank":2,"lane":"oak-school","minutes":13,"sheltered":50,"stranded":0,"cut_off":0},`,
+        `{"rank":3,"lane":"elm-oak","minutes":9,"sheltered":50,"stranded":0,"cut_off":0}],`,
         `"cut_short":[],"not_started":[]}`,
       ].join(""),
     )
@@ -542,9 +542,9 @@ test "a comparison with cards rehearses them in every child" with scenarios {
     expect values(lines, "result.status") == [`"finished"`]
     expect values(lines, "result.baseline") == [finished(9, 50, 0)]
     expect values(lines, "result.ranking") == [
-      `[{"rank":1,"lane":"elm-park","minutes":7,"sheltered":40,"stranded":10},`
-        + `{"rank":2,"lane":"oak-school","minutes":13,"sheltered":50,"stranded":0},`
-        + `{"rank":3,"lane":"elm-oak","minutes":9,"sheltered":50,"stranded":0}]`,
+      `[{"rank":1,"lane":"elm-park","minutes":7,"sheltered":40,"stranded":10,"cut_off":0},`
+        + `{"rank":2,"lane":"oak-school","minutes":13,"sheltered":50,"stranded":0,"cut_off":0},`
+        + `{"rank":3,"lane":"elm-oak","minutes":9,"sheltered":50,"stranded":0,"cut_off":0}]`,
     ]
 
     // Minutes 0 to 7 are each announced, and then the child's outcome is.

@@ -15,7 +15,7 @@ fn cut_short(minutes_planned: Size, stranded: Size) -> Outcome {
 }
 
 fn rank_in_order(outcomes: [Outcome]) -> Ranking {
-  rank(List.filled_by(outcomes.size, lane => Trial { lane, outcome: outcomes[lane] }))
+  rank(List.filled_by(outcomes.size, lane => Trial { lane, cut_off: 0, outcome: outcomes[lane] }))
 }
 
 test "stranding anyone is worse than any delay, and ties keep their order and share a rank" {

@@ -62,6 +62,60 @@ pub fn Scenario.stranded(self) -> Size {
   areas.sum(area => area.stranded())
 }
 
+// No open lane leads out of the marked places, and none of them is a shelter, of any size.
+pub spec fn has_no_way_to_shelter(scenario: Scenario, inside: [Bool]) -> Bool {
+  is_sealed(scenario, inside) and every number, place in scenario.neighborhood.places {
+    not (inside[number] and place.is_shelter)
+  }
+}
+
+// The count is the people of all the places that have no way to a shelter.
+pub spec fn cuts_off(scenario: Scenario, count: Int) -> Bool {
+  opaque
+  any all: List<Bool> {
+    has_no_way_to_shelter(scenario, all)
+      and people_inside(scenario.neighborhood.places, all) == count
+      and every others: List<Bool> {
+        if has_no_way_to_shelter(scenario, others) {
+          every place, is_inside in others { not is_inside or all[place] }
+        }
+      }
+  }
+}
+
+spec fn people_inside(places: [Place], inside: [Bool]) -> Int {
+  range_list(0, places.size)
+    .sum(place => if inside.get(place) == true { places[place].people } else { 0 })
+}
+
+// The number of people who have no open way to any shelter, full or not.
+pub fn Scenario.cut_off(self) -> Size {
+  claim cuts_off(self, result)
+
+  places = @neighborhood.places
+  area_numbers = @area_numbers()
+  var has_shelter = List.filled(places.size, false)
+  for number, place in places {
+    invariant every area, is_served in has_shelter {
+      is_served
+        == any earlier in 0..number { places[earlier].is_shelter and area_numbers[earlier] == area }
+    }
+
+    if place.is_shelter { has_shelter[area_numbers[number]] = true }
+  }
+
+  is_cut_off = area_numbers.map(area => not has_shelter[area])
+  prove has_no_way_to_shelter(self, is_cut_off)
+  var people = 0
+  for number, place in places {
+    invariant people == people_inside(places[..number], is_cut_off)
+
+    if is_cut_off[number] { people += place.people }
+  }
+
+  people
+}
+
 // For each place, the first place in its area.
 fn Scenario.area_numbers(self) -> List<Size> {
   claim follows_open_lanes(self, result)

@@ -16,3 +16,9 @@ test "a block that's cut off is stranded, however much room there is elsewhere" 
 }
 
 test "an empty neighborhood strands nobody" { expect closing(build([], [], [])).stranded() == 0 }
+
+test "those who can reach a shelter aren't cut off, even if it's too small or of size 0" {
+  expect hillside_closing([2]).cut_off() == 0
+  expect hillside_closing([0, 1]).cut_off() == 20
+  expect closing(build([("a", 5), ("b", 7)], [("s", 0)], [("a", "s", 1, 1)])).cut_off() == 7
+}

@@ -190,8 +190,9 @@ def test_a_comparison_agrees_with_its_scenarios():
     assert len(ranking) == len(neighborhood["lanes"])
     with concurrent.futures.ThreadPoolExecutor(16) as clients:
         outcomes = list(clients.map(lambda entry: plan(neighborhood, [entry["lane"]]), ranking))
-    harms = [(outcome["stranded"], outcome["minutes"]) for outcome in outcomes]
-    assert harms == [(entry["stranded"], entry["minutes"]) for entry in ranking]
+    figures = [(outcome["stranded"], outcome["minutes"]) for outcome in outcomes]
+    assert figures == [(entry["stranded"], entry["minutes"]) for entry in ranking]
+    harms = [(entry["stranded"], entry["cut_off"], entry["minutes"]) for entry in ranking]
     assert harms == sorted(harms, reverse=True)
 
 
