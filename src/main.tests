@@ -326,20 +326,38 @@ test "a comparison that's canceled late ranks only the children that finished" w
   })
 }
 
-test "a load that's refused keeps the old neighborhood" with scenarios {
+fn near_and_far(minutes_to_park: Int) -> Text {
+  json.encode(
+    describe(
+      [("near", 10), ("far", 10)],
+      [("hall", 10), ("park", 100)],
+      [("far", "near", 30, 10), ("near", "hall", 1, 10), ("near", "park", 2, 10)],
+    )
+  ).replace(`"minutes":2`, `"minutes":` + "{minutes_to_park}")
+}
+
+test "a load that's refused leaves no neighborhood, until one succeeds" with scenarios {
   with_server(() => {
-    load_hillside("a")
-    mistaken = json.encode(describe([("a", 1)], [("s", 1)], [("ash", "s", 1, 1)]))
-    expect send("a", call(1, "load", mistaken))
-      == refusal(1, -32602, "no block or shelter is named 'ash'")
-    expect values(send("a", call(2, "scenario", `{}`)), "result.outcome") == [finished(5, 50, 0)]
+    _ = send("a", call(0, "load", near_and_far(2)))
+    if each(true, false) {
+      expect values(send("a", call(1, "load", near_and_far(0))), "error.code") == ["-32602"]
+    } else {
+      expect send("a", notification("load", near_and_far(0))) == ""
+    }
+
+    for method in ["scenario", "rehearse", "compare"] {
+      expect send("a", call(2, method, `{}`)) == refusal(2, -32001, "load a neighborhood first")
+    }
+
+    _ = send("a", call(3, "load", near_and_far(2)))
+    expect values(send("a", call(4, "scenario", `{}`)), "result.outcome") == [finished(31, 20, 0)]
   })
 }
 
 test "without an id, a load is obeyed in silence, and a drill isn't run" with scenarios {
   with_server(() => {
-    expect send("a", notification("load", json.encode(hillside()))) == ""
     expect send("a", notification("load", `{}`)) == ""
+    expect send("a", notification("load", json.encode(hillside()))) == ""
     expect send("a", notification(each("scenario", "rehearse", "compare"), `{}`)) == ""
     expect values(send("a", call(1, "scenario", `{}`)), "result.outcome") == [finished(5, 50, 0)]
   })
