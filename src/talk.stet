@@ -118,6 +118,13 @@ fn Session.answer(edit self, request: Request) -> Text? {
 }
 
 fn Session.obey(edit self, request: Request) -> RawJson? {
+  // A load that's refused leaves no neighborhood, and only a load changes it.
+  claim if request.method == "load" {
+    fails == (@neighborhood is none)
+  } else {
+    identical(@neighborhood, old @neighborhood)
+  }
+
   if request.id is some(id) and calls.is_running(id) {
     fail Refusal { problem: :invalid_request, message: "a running call already has this id" }
   }
