@@ -71,6 +71,7 @@ fn Session.handle_line(edit self, edit connection: listener.Connection, line: [u
   if line.trim().is_empty() { return :carry_on }
 
   request = rpc.parse(line) catch bad {
+    if bad.method is some(method) { @forget_if_replaced(method) }
     send(edit connection, rpc.error_line(bad.id, bad.refusal))
 
     // This client may be speaking some other protocol.
@@ -125,6 +126,7 @@ fn Session.obey(edit self, request: Request) -> RawJson? {
     identical(@neighborhood, old @neighborhood)
   }
 
+  @forget_if_replaced(request.method)
   if request.id is some(id) and calls.is_running(id) {
     fail Refusal { problem: :invalid_request, message: "a running call already has this id" }
   }
@@ -154,6 +156,11 @@ fn Session.obey(edit self, request: Request) -> RawJson? {
     }
     else => fail Refusal { problem: :no_such_method, message: "there's no such method" }
   }
+}
+
+// A client that sends a load is done with the old neighborhood, even if the load is refused.
+fn Session.forget_if_replaced(edit self, method: Str) {
+  if method == "load" { @neighborhood = none }
 }
 
 fn Session.loaded(self) -> Frozen<Neighborhood> {
