@@ -46,6 +46,7 @@ pub type Crowd {
   claim every party in @parties {
     keeps_to_its_card(party, @scenario, @cards, @minute, @guests)
   }
+  claim every party in @parties { goes_in_on_arrival(party, @cards) }
   claim counts_everyone_once(@scenario, @parties)
   claim no_shelter_is_overfull(@scenario, @parties, @guests)
   claim no_lane_is_overfull(@scenario, @parties, @minute, @entered)
@@ -113,6 +114,14 @@ spec fn keeps_to_its_card(
         and party.stage is not :stranded
         and (party.stage is not :sheltered or followed == card.lanes.size)
     }
+}
+
+// Whoever is sheltered went in at the minute that their walk ended. The only exception is for
+// diverted people whose card has a backup, who may stand outside another shelter until it fills.
+spec fn goes_in_on_arrival(party: Party, cards: [Card?]) -> Bool {
+  last = party.legs.last() else return true
+  last.end == party.since
+    or (party.is_diverted and cards.get(party.home) is some(some(card)) and card.backup is not none)
 }
 
 spec fn counts_everyone_once(scenario: Scenario, parties: [Party]) -> Bool {
@@ -230,6 +239,12 @@ pub fn Crowd.next_on_card(self, number: Size) -> Size? {
   card.lanes.get(party.lanes_followed)
 }
 
+// Returns none unless the party is diverted, and its card has a backup.
+pub fn Crowd.backup_of(self, number: Size) -> Size? {
+  party = @parties[number]
+  if party.is_diverted { @cards[party.home]?.backup } else { none }
+}
+
 pub fn Crowd.divert_if_blocked(edit self, number: Size) {
   require @can_act(number)
 
@@ -247,6 +262,10 @@ pub fn Crowd.seek_shelter(edit self, number: Size) {
   Party { people, place, .. } = @parties[number]
   admitted = min(people, @room_at(place))
   if admitted > 0 {
+    if @parties[number].since < @minute and @backup_of(number) is none {
+      panic("a party was kept outside a shelter that had room")
+    }
+
     inside = @split(number, admitted)
     @parties[inside].stage = :sheltered
     @parties[inside].since = @minute

@@ -66,3 +66,16 @@ test "a move that would break a rule isn't made" {
     }
   }) fails tasks.StopReport { .. }
 }
+
+test "people who aren't diverted can't go in after the minute that their walk ended" {
+  sim.allow_panics(1)
+  scenario = closing(build([("a", 5)], [("s", 9), ("t", 9)], [("a", "s", 1, 9), ("a", "t", 1, 9)]))
+  backup: Text? = each(none, "t")
+  expect tasks.isolated(() => {
+    var crowd = crowd_in(scenario, [card("a", "s", backup: backup)])
+    _ = crowd.enter(0, 0)
+    crowd.begin_next_minute()
+    crowd.begin_next_minute()
+    crowd.seek_shelter(0)
+  }) fails tasks.StopReport { .. }
+}

@@ -202,11 +202,8 @@ fn Marshal.next_lane(self, crowd: Crowd, party: Size) -> Size? {
 
 // Returns none if the party isn't bound for a backup, or is at it.
 fn Marshal.next_to_backup(self, crowd: Crowd, number: Size) -> Size? {
-  party = crowd.parties[number]
-  if not party.is_diverted { return none }
-  backup = try crowd.cards[party.home]?.backup
-  toward = try @to_backups.get(backup)
-  toward[party.place]?.lane
+  toward = try @to_backups.get(try crowd.backup_of(number))
+  toward[crowd.parties[number].place]?.lane
 }
 
 // Returns whether any had filled.
