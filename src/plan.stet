@@ -77,17 +77,7 @@ fn count_walkers(edit walking: [Int], scenario: Scenario, group: Group) {
       == (old walking)[minute] + if is_in_a_lane(group.legs, minute) { group.people } else { 0 }
   }
 
-  for i, leg in group.legs {
-    invariant every minute, people in walking {
-      people
-        == (old walking)[minute]
-          + if is_in_a_lane(group.legs[..i], minute) { group.people } else { 0 }
-    }
-
-    invariant i == 0 or every earlier in group.legs[..i] { earlier.end <= group.legs[i - 1].end }
-
-    add_between(edit walking, leg.start, leg.end, group.people)
-  }
+  for leg in group.legs { add_between(edit walking, leg.start, leg.end, group.people) }
 }
 
 // Adds to the counts of the minutes in `from..until`, as far as the timeline goes.
