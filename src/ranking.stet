@@ -60,6 +60,7 @@ pub fn rank(trials: [Trial]) -> Ranking {
 
   ranked.sort_by(entry => entry.rank)
   prove every entry in ranked { entry.rank == 1 + count_worse(trials, entry.harm()) }
+  prove every entry in ranked { trials.any(trial => is_ranked_as(trial, entry)) }
 
   // A rank counts the worse trials, and a worse trial has strictly fewer of those.
   prove every a in ranked, b in ranked { (a.rank < b.rank) == (a.harm() > b.harm()) } by {
@@ -85,7 +86,7 @@ spec fn is_ranked_as(trial: Trial, entry: Ranked) -> Bool {
 proof fn worse_has_fewer_ahead(trials: [Trial], a: Harm, b: Harm) {
   require trials.size <= Size.max_items()
   claim if a >= b { count_worse(trials, a) <= count_worse(trials, b) }
-  claim if a > b and trials.any(trial => trial.harm() == a) {
+  claim if a > b and trials.any(trial => trial.harm() is some(own) and own == a) {
     count_worse(trials, a) < count_worse(trials, b)
   }
 
