@@ -1,5 +1,6 @@
 #!/usr/bin/env python3
 """Times the built server on large towns whose shelters are tight."""
+import json
 import random
 import time
 
@@ -66,8 +67,12 @@ def timed_plan(neighborhood):
     client = Client()
     client.call("load", **neighborhood)
     began = time.monotonic()
-    report = client.call("scenario", progress_every=0)
+    client.send(1, "scenario", progress_every=0)
+    line = client.lines.readline()
     seconds = time.monotonic() - began
+    answer = json.loads(line)
+    assert "result" in answer, answer
+    report = answer["result"]
     replay(neighborhood, [], report)
     return report["outcome"], seconds
 
