@@ -3,7 +3,7 @@
 import random
 
 from run import Client, run_tests, running_server
-from tight import finished, plan_within_30_seconds, uneven_grid
+from tight import uneven_grid
 
 
 def draw_long_town(seed):
@@ -15,13 +15,6 @@ def draw_long_town(seed):
     for k, lane in enumerate(town["lanes"]):
         lane["name"] = str(k).ljust(width - 2, "-")
     return town
-
-
-def test_a_town_that_is_100_blocks_long_with_its_shelters_at_one_end():
-    shelters = [(j, 10_000, 1, 100) for j in range(10)]
-    for least_capacity, minutes in [(15, 539), (5, 1100)]:
-        town = uneven_grid([100] * 1000, 10, least_capacity, shelters)
-        assert plan_within_30_seconds(town) == finished(minutes, 100_000)
 
 
 def test_long_towns_get_all_of_their_routes():

@@ -1,10 +1,14 @@
 #!/usr/bin/env python3
 """Times the built server on large towns whose shelters are tight."""
+import gc
 import json
 import random
 import time
 
 from run import Client, replay, run_tests, running_server
+
+# An answer has millions of objects and no cycles, and looking for some doubles these tests' time.
+gc.disable()
 
 
 def streets(blocks, width):
