@@ -1,8 +1,5 @@
 # Notes
 
-## Open questions about the spec
-- Which refusals of a `load` should leave no neighborhood? The ticket names one "whose parameters are refused", but its rule is that no call after "a refused `load`" is answered from an earlier neighborhood. The program follows the wider wording, so a `load` that gets -32600 leaves none too, as when its id is in use or its `params` is misspelled.
-
 ## Rules that must always hold
 They hold for plans and for rehearsals, unless they name one.
 
@@ -55,7 +52,7 @@ They hold for plans and for rehearsals, unless they name one.
 - If one child needs too much memory, the whole comparison gets -32603, with no ranking. Only the `child` notices that were already sent remain.
 - A lane can't be listed twice in `closed` or `closures`, or be in both.
 - A running call keeps the neighborhood that it began with, whatever becomes of a later `load`.
-- A line is a `load` if it's an object whose `method` says so. A batch is refused unread, so a `load` inside one changes nothing.
+- A line is a `load` if it's an object whose `method` says so. One that gets -32600, as when its id is in use or its `params` is misspelled, leaves no neighborhood too. A batch is refused unread, so a `load` inside one changes nothing.
 - A request without an id gets no answer, even an error. A `load` or `cancel` is still obeyed, but a `scenario`, `rehearse` or `compare` isn't run. Blank lines are skipped.
 - A cancel that comes after the last person is routed, or after a rehearsal's last minute, leaves the scenario finished.
 - A client that closes its sending side still gets its answers, and its last line needs no newline. The calls of one that has gone are stopped once a write to it fails.
