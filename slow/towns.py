@@ -8,13 +8,14 @@ import statistics
 import sys
 
 sys.path.insert(0, str(pathlib.Path(__file__).resolve().parent.parent / "test"))
-from long import draw_long_town
-from run import running_server
-from tight import draw_town, timed_plan
+from support.plans import plan
+from support.server import running_server
+from support.towns import draw_long_town, draw_tight_town
 
 
 def time_towns(draw, count):
-    times = sorted(((timed_plan(draw(seed))[1], seed) for seed in range(count)), reverse=True)
+    times = [(plan(draw(seed), progress_every=0).seconds, seed) for seed in range(count)]
+    times.sort(reverse=True)
     for seconds, seed in times[:5]:
         print(f"{draw.__name__}({seed}): {seconds:.1f} s")
     print(f"median of {count}: {statistics.median(seconds for seconds, _ in times):.1f} s", flush=True)
@@ -22,5 +23,5 @@ def time_towns(draw, count):
 
 
 with running_server():
-    time_towns(draw_town, 200)
+    time_towns(draw_tight_town, 200)
     time_towns(draw_long_town, 10)

@@ -1,14 +1,15 @@
 #!/usr/bin/env python3
 """Plans and replays a town that's 100 blocks long, with its shelters at one end."""
-from run import run_tests, running_server
-from tight import finished, timed_plan, uneven_grid
+from support.plans import finished, plan
+from support.server import run_tests, running_server
+from support.towns import uneven_grid
 
 
 def test_everyone_gets_a_route():
     shelters = [(j, 10_000, 1, 100) for j in range(10)]
     for least_capacity, minutes in [(15, 539), (5, 1100)]:
-        outcome, _ = timed_plan(uneven_grid([100] * 1000, 10, least_capacity, shelters))
-        assert outcome == finished(minutes, 100_000)
+        town = uneven_grid([100] * 1000, 10, least_capacity, shelters)
+        assert plan(town, progress_every=0).outcome == finished(minutes, 100_000)
 
 
 if __name__ == "__main__":

@@ -1,20 +1,7 @@
 #!/usr/bin/env python3
 """Plans towns whose routes are so many and so long that they take a lot of memory."""
-import random
-
-from run import Client, run_tests, running_server
-from tight import uneven_grid
-
-
-def draw_long_town(seed):
-    """Everyone walks to one end. Longer towns have shorter names, to keep answers under 100 MB."""
-    rng = random.Random(seed)
-    width = rng.choice([6, 8, 10, 20, 40])
-    shelters = [(j, 100_000 // width + 1, 1, 100) for j in range(width)]
-    town = uneven_grid([100] * 1000, width, rng.randint(90 // width, 20), shelters)
-    for k, lane in enumerate(town["lanes"]):
-        lane["name"] = str(k).ljust(width - 2, "-")
-    return town
+from support.server import Client, run_tests, running_server
+from support.towns import draw_long_town
 
 
 def test_long_towns_get_all_of_their_routes():
