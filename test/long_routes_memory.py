@@ -1,5 +1,8 @@
 #!/usr/bin/env python3
-"""Plans towns whose routes are so many and so long that they take a lot of memory."""
+"""Checks that plans with many long routes fit in a call's memory, on drawn towns.
+
+Replaying them would take too long here, so long_routes_replay.py replays two of their size.
+"""
 from support.server import Client, run_tests, running_server
 from support.towns import draw_long_town
 

@@ -1,5 +1,5 @@
 #!/usr/bin/env python3
-"""Plans and replays a town that's 100 blocks long, with its shelters at one end."""
+"""Replays every route of a town that's 100 blocks long, with its shelters at one end."""
 from support.plans import finished, plan
 from support.server import run_tests, running_server
 from support.towns import uneven_grid
