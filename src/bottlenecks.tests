@@ -1,25 +1,26 @@
 import ./model { effect_of, most_sheltered }
 import ./neighborhood { BlockEntry, Description, LaneEntry, Neighborhood, ShelterEntry }
-import ./samples { build, closing, is_drawn_as_shelter, planned, random_scenario }
+import ./runs { run_planner }
+import ./samples { build, closing, is_drawn_as_shelter, random_scenario }
 import ./scenario { Scenario }
 
 test "the narrowest lane on the way is the bottleneck" {
   lanes = [("a", "b", 1, 50), ("c", "b", 1, 10), ("c", "s", 1, 20)]
   scenario = closing(build([("a", 45), ("b", 0), ("c", 0)], [("s", 99)], lanes))
   narrow = FullLane { lane: 1, from: 1, to: 2, full_minutes: 4 }
-  expect find(planned(scenario)) == Bottlenecks { minute: 6, lanes: [narrow], shelters: [] }
+  expect find(run_planner(scenario)) == Bottlenecks { minute: 6, lanes: [narrow], shelters: [] }
 }
 
 test "a shelter that sends people farther is a bottleneck" {
   lanes = [("a", "near", 1, 50), ("a", "far", 5, 50)]
   scenario = closing(build([("a", 10)], [("near", 4), ("far", 99)], lanes))
-  expect find(planned(scenario)) == Bottlenecks { minute: 4, lanes: [], shelters: [1] }
+  expect find(run_planner(scenario)) == Bottlenecks { minute: 4, lanes: [], shelters: [1] }
 }
 
 test "a long walk down a wide lane has no bottleneck, and nor does an empty drill" {
   scenario = closing(build([("a", 10)], [("s", 99)], [("a", "s", 9, 50)]))
-  expect find(planned(scenario)) == Bottlenecks { minute: 8, lanes: [], shelters: [] }
-  expect find(planned(closing(build([], [], [])))) is none
+  expect find(run_planner(scenario)) == Bottlenecks { minute: 8, lanes: [], shelters: [] }
+  expect find(run_planner(closing(build([], [], [])))) is none
 }
 
 test "what's full but keeps nobody waiting isn't a bottleneck" {
@@ -27,7 +28,7 @@ test "what's full but keeps nobody waiting isn't a bottleneck" {
   (room, minutes, capacity) = each((10, 1, 50), (99, 8, 10))
   lanes = [("a", "s", minutes, capacity), ("b", "t", 9, 50), ("s", "t", 30, 50)]
   scenario = closing(build([("a", 10), ("b", 10)], [("s", room), ("t", 99)], lanes))
-  expect find(planned(scenario)) == Bottlenecks { minute: 8, lanes: [], shelters: [] }
+  expect find(run_planner(scenario)) == Bottlenecks { minute: 8, lanes: [], shelters: [] }
 }
 
 // Makes every lane and shelter huge, apart from the bottlenecks.
@@ -64,7 +65,7 @@ test "enlarging everything else would shelter nobody sooner" {
   set_time_limit(120s)
   for seed in 0..1_000 {
     scenario = random_scenario(u32(seed))
-    planner = planned(scenario, deadline: if seed % 2 == 0 { 5 } else { 999 })
+    planner = run_planner(scenario, deadline: if seed % 2 == 0 { 5 } else { 999 })
     bottlenecks = find(planner) else continue
     expect bottlenecks.minute == if planner.is_done() { planner.minute - 1 } else { planner.minute }
     expect most_sheltered(enlarge_all_but(bottlenecks, scenario), bottlenecks.minute)
@@ -76,7 +77,7 @@ test "enlarging everything else would shelter nobody sooner" {
 // gain more than five for each place that it's given. Unless another limit ties with it, that
 // leaves just one possible value for `full_minutes`.
 fn expect_each_one_to_matter(scenario: Scenario, deadline: Size) {
-  bottlenecks = find(planned(scenario, deadline)) else return
+  bottlenecks = find(run_planner(scenario, deadline)) else return
   minute = bottlenecks.minute
   for full in bottlenecks.lanes {
     lane = scenario.neighborhood.lanes[full.lane]
@@ -111,7 +112,7 @@ test "it would in a fixed thousand neighborhoods too" {
 
 // If a place had room for more and that would shelter more, someone is waiting who can get there.
 fn expect_someone_waiting_for_each(scenario: Scenario, deadline: Size) {
-  bottlenecks = find(planned(scenario, deadline)) else return
+  bottlenecks = find(run_planner(scenario, deadline)) else return
   minute = bottlenecks.minute
   for number, place in scenario.neighborhood.places {
     would_help = is_drawn_as_shelter(place) and effect_of(scenario, minute, :shelter(number), 1) > 0

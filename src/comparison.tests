@@ -1,4 +1,5 @@
-import ./drill { Finished, TimeLimit }
+import ./drill { TimeLimit }
+import ./runs { finished, run_plan, run_rehearsal }
 import ./samples { cards_for, hillside_closing, is_drawn_as_shelter, random_scenario }
 
 // It stops once `children` of them have run, counting the baseline.
@@ -13,7 +14,7 @@ fn compare(
     baseline,
     none,
     closures,
-    (scenario, _, _) => drill.route(scenario, time_limit, _ => {}, () => none).conclude().outcome,
+    (scenario, _, _) => run_plan(scenario, time_limit).outcome,
     () => {
       checks += 1
       checks >= children
@@ -28,7 +29,7 @@ fn ranked_lanes(comparison: Comparison) -> List<Text> {
 test "each lane is closed by itself, and the worst comes first" {
   comparison = compare(hillside_closing([]), [0, 1, 2])
   expect comparison.status == :finished
-  expect comparison.baseline == :finished(Finished { minutes: 5, sheltered: 50, stranded: 0 })
+  expect comparison.baseline == finished(5, 50, 0)
   expect comparison.ranking == [
     RankedClosure {
       rank: 1,
@@ -121,12 +122,11 @@ fn open_lanes(scenario: Scenario) -> List<Size> {
 }
 
 fn compare_rehearsals(baseline: Scenario) -> Comparison {
-  cards = cards_for(baseline)
   run(
     baseline,
-    cards,
+    cards_for(baseline),
     open_lanes(baseline),
-    (scenario, _, _) => rehearsal.run(scenario, cards, 999, _ => {}, () => none).outcome,
+    (scenario, _, _) => run_rehearsal(scenario).outcome,
     () => false,
   )
 }

@@ -1,9 +1,10 @@
 import sim
 import tasks
-import ./samples { hillside_closing, planned, random_scenario }
+import ./runs { finished, out_of_time, run_plan, run_planner }
+import ./samples { hillside_closing, random_scenario }
 
 fn outcome_within(time_limit: TimeLimit) -> Outcome {
-  route(hillside_closing([2]), time_limit, _ => {}, () => none).conclude().outcome
+  run_plan(hillside_closing([2]), time_limit).outcome
 }
 
 test "each minute is announced, up to the one in which the last person arrives" {
@@ -19,21 +20,15 @@ test "each minute is announced, up to the one in which the last person arrives" 
 }
 
 test "a time limit cuts a drill short, unless it's just enough" {
-  expect outcome_within(5) == :finished(Finished { minutes: 5, sheltered: 40, stranded: 10 })
-  expect outcome_within(4) == :cut_short(CutShort {
-    reason: :out_of_time,
-    minutes_planned: 4,
-    sheltered: 30,
-    waiting: 10,
-    stranded: 10,
-  })
+  expect outcome_within(5) == finished(5, 40, 10)
+  expect outcome_within(4) == out_of_time(4, sheltered: 30, waiting: 10, stranded: 10)
 
   expect outcome_within(0) is :cut_short(CutShort { sheltered: 0, waiting: 40, .. })
 }
 
 test "a drill with nobody to shelter is finished at once, even if it's canceled" {
   expect route(hillside_closing([1, 2]), 0, _ => {}, () => :canceled).conclude().outcome
-    == :finished(Finished { minutes: 0, sheltered: 0, stranded: 50 })
+    == finished(0, 0, 50)
 }
 
 test "wherever it's interrupted, a drill is whole or says that it isn't" (seed: u32, patience: u8) {
@@ -51,8 +46,7 @@ test "wherever it's interrupted, a drill is whole or says that it isn't" (seed: 
 
   drill = routed.conclude()
   match drill.outcome {
-    :finished(_) =>
-      expect drill.outcome == route(scenario, max_minutes, _ => {}, () => none).conclude().outcome
+    :finished(_) => expect drill.outcome == run_plan(scenario).outcome
     :cut_short(part) => {
       expect part.reason == :canceled and part.waiting > 0 and asked == Int(patience) + 1
       expect part.sheltered + part.waiting + part.stranded == scenario.neighborhood.population()
@@ -63,7 +57,7 @@ test "wherever it's interrupted, a drill is whole or says that it isn't" (seed: 
 test "a drill can't end on the word of a planner that gave up too soon" {
   sim.allow_panics(1)
   scenario = hillside_closing([])
-  var planner = planned(scenario, deadline: 4)
+  var planner = run_planner(scenario, deadline: 4)
 
   // It sits out the minute in which it could have finished.
   planner.allow_another_minute()
@@ -74,7 +68,7 @@ test "a drill can't end on the word of a planner that gave up too soon" {
 test "nor can it finish with a plan that's slower than it needs to be" {
   sim.allow_panics(1)
   scenario = hillside_closing([])
-  var planner = planned(scenario, deadline: 4)
+  var planner = run_planner(scenario, deadline: 4)
   for _ in 0..9 { planner.allow_another_minute() }
   while planner.route_more() {}
 
@@ -83,5 +77,5 @@ test "nor can it finish with a plan that's slower than it needs to be" {
   expect tasks.isolated(() => routed.outcome()) fails tasks.StopReport { .. }
 
   // This plan is only slow because people wait, so moving them up mends it.
-  expect routed.conclude().outcome == :finished(Finished { minutes: 5, sheltered: 50, stranded: 0 })
+  expect routed.conclude().outcome == finished(5, 50, 0)
 }

@@ -1,11 +1,8 @@
-import ./drill { Drill, Finished }
 import ./plan { Plan }
-import ./samples { build, closing, expect_no_harm, has_room, random_scenario }
+import ./plan_checks { expect_no_loops_or_head_on_meetings, has_room }
+import ./runs { finished, run_plan }
+import ./samples { build, closing, random_scenario }
 import ./scenario { Scenario }
-
-fn finished(scenario: Scenario) -> Drill {
-  drill.route(scenario, 1_440, _ => {}, () => none).conclude()
-}
 
 fn sheltered_from(plan: Plan, block: Size) -> Int {
   plan.groups.filter(group => group.home() == block).sum(group => group.people)
@@ -14,13 +11,13 @@ fn sheltered_from(plan: Plan, block: Size) -> Int {
 test "the nearer block gets the room, whichever is listed first" {
   (a, b) = each((2, 3), (3, 2))
   lanes = [("a", "s", a, 10), ("b", "s", b, 10)]
-  plan = finished(closing(build([("a", 10), ("b", 10)], [("s", 12)], lanes))).plan
+  plan = run_plan(closing(build([("a", 10), ("b", 10)], [("s", 12)], lanes))).plan
   expect (sheltered_from(plan, 0), sheltered_from(plan, 1)) == if a < b { (10, 2) } else { (2, 10) }
 }
 
 test "a farther block gets it ahead of those who are still queuing at a nearer one" {
   lanes = [("near", "s", 1, 1), ("far", "s", 4, 10)]
-  plan = finished(closing(build([("near", 10), ("far", 5)], [("s", 9)], lanes))).plan
+  plan = run_plan(closing(build([("near", 10), ("far", 5)], [("s", 9)], lanes))).plan
   expect (sheltered_from(plan, 0), sheltered_from(plan, 1)) == (4, 5)
 }
 
@@ -29,8 +26,8 @@ test "a farther block gets it ahead of those who are still queuing at a nearer o
 test "that holds too when the first to arrive move on to another shelter" {
   lanes = [("near", "hall", 1, 1), ("hall", "field", 9, 1), ("far", "hall", 5, 3)]
   scenario = closing(build([("near", 20), ("far", 3)], [("hall", 3), ("field", 10)], lanes))
-  whole = finished(scenario)
-  expect whole.outcome is :finished(Finished { minutes: 19, sheltered: 13, stranded: 10 })
+  whole = run_plan(scenario)
+  expect whole.outcome == finished(19, 13, 10)
   expect (sheltered_from(whole.plan, 0), sheltered_from(whole.plan, 1)) == (10, 3)
 }
 
@@ -61,10 +58,10 @@ fn expect_nobody_at_home_to_beat_a_guest(plan: Plan) {
 }
 
 fn expect_first_come_first_sheltered(scenario: Scenario) {
-  plan = finished(scenario).plan
+  plan = run_plan(scenario).plan
   expect plan.finishing_minute() is not none
   expect_nobody_at_home_to_beat_a_guest(plan)
-  expect_no_harm(plan)
+  expect_no_loops_or_head_on_meetings(plan)
 }
 
 test "nobody is stranded who could get to a shelter before one of its guests" (seed: u32) {

@@ -1,19 +1,21 @@
 import ./plan { Plan }
-import ./samples { build, closing, expect_no_harm, planned, random_scenario }
+import ./plan_checks { expect_no_loops_or_head_on_meetings }
+import ./runs { run_planner }
+import ./samples { build, closing, random_scenario }
 import ./scenario { Scenario }
 
 fn plan_of(planner: Planner) -> Plan { Plan(planner.scenario, groups_of(planner)) }
 
 test "a block leaves in groups, as fast as the narrowest lane on its way allows" {
   lanes = [("a", "corner", 1, 50), ("corner", "s", 2, 10)]
-  plan = plan_of(planned(closing(build([("a", 15), ("corner", 0)], [("s", 99)], lanes))))
+  plan = plan_of(run_planner(closing(build([("a", 15), ("corner", 0)], [("s", 99)], lanes))))
   expect plan.groups.map(group => (group.people, group.legs.map(leg => Int(leg.start))))
     == [(10, [0, 1]), (5, [1, 2])]
 }
 
 test "those who find a shelter full walk on to the next" {
   lanes = [("a", "near", 1, 10), ("near", "far", 2, 10)]
-  plan = plan_of(planned(closing(build([("a", 10)], [("near", 4), ("far", 99)], lanes))))
+  plan = plan_of(run_planner(closing(build([("a", 10)], [("near", 4), ("far", 99)], lanes))))
   expect plan.groups.map(group => (group.people, group.shelter(), group.arrival()))
     == [(4, 1, 1), (6, 2, 3)]
 }
@@ -36,7 +38,7 @@ fn expect_a_plan_after_every_search(scenario: Scenario) {
     expect plan.timeline(planner.minute)[planner.minute].sheltered == planner.sheltered
     expect plan.sheltered() == planner.sheltered
     expect plan.finishing_minute() == if planner.is_done() { planner.minute } else { none }
-    expect_no_harm(plan)
+    expect_no_loops_or_head_on_meetings(plan)
     if planner.is_done() { return }
     if not planner.route_more() { planner.allow_another_minute() }
   }

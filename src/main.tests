@@ -6,7 +6,7 @@ import server/scenarios { checkpoint, close, send_sigterm, wait, write_bytes, wr
 import ./cards { CardEntry }
 import ./comparison { Comparison }
 import ./neighborhood { Description, LaneEntry, ShelterEntry }
-import ./samples { card, crossroads, describe, hillside, wider_hillside }
+import ./samples { card, crossroads, describe, hillside, near_and_far, wider_hillside }
 
 fn with_server(scene: fn()) {
   scenarios.run(main, settings: ["--listen", "127.0.0.1:8090"], scene)
@@ -78,7 +78,7 @@ fn start_slow_calls(connection: Str, requests: Str) -> Text {
   first
 }
 
-fn finished(minutes: Int, sheltered: Int, stranded: Int) -> Text {
+fn finished_json(minutes: Int, sheltered: Int, stranded: Int) -> Text {
   `{"status":"finished",`
     + "\"minutes\":{minutes},\"sheltered\":{sheltered},\"stranded\":{stranded}}"
 }
@@ -130,7 +130,7 @@ test "a scenario counts those sheltered in each minute, and then answers" with s
       == `{"jsonrpc":"2.0","method":"progress","params":`
         + `{"id":1,"minute":3,"sheltered":20,"remaining":20,"stranded":10}}`
     expect values(lines, "params.sheltered") == ["0", "0", "10", "20", "30", "40"]
-    expect values(lines.lines()[6], "result.outcome") == [finished(5, 40, 10)]
+    expect values(lines.lines()[6], "result.outcome") == [finished_json(5, 40, 10)]
 
     short = send("a", call(1, "scenario", `{"max_minutes":4,"progress_every":3}`))
     expect values(short, "params.minute") == ["0", "3"]
@@ -175,9 +175,9 @@ test "calls and clients that run at once each get their own answer" with scenari
       () => tasks.map_index(2, i => send_until_answered("client-{i}", requests, 5)),
     )
     for lines in replies {
-      expect values(answer_to(1, lines), "result.outcome") == [finished(5, 40, 10)]
-      expect values(answer_to(2, lines), "result.outcome") == [finished(3, 20, 30)]
-      expect values(answer_to(4, lines), "result.outcome") == [finished(5, 25, 0)]
+      expect values(answer_to(1, lines), "result.outcome") == [finished_json(5, 40, 10)]
+      expect values(answer_to(2, lines), "result.outcome") == [finished_json(3, 20, 30)]
+      expect values(answer_to(4, lines), "result.outcome") == [finished_json(5, 25, 0)]
     }
   })
 }
@@ -188,7 +188,7 @@ test "a connection has at most eight calls, each with its own id" with scenarios
     requests = [1, 2, 3, 4, 5, 6, 7, 8, 9, 1].map(id => call(id, "scenario", `{}`))
     lines = send_until_answered("a", requests.join(""), 10)
     expect values(lines, "error.code") == ["-32002", "-32600"]
-    expect values(lines, "result.outcome") == List.filled(8, finished(1_400, 3, 0))
+    expect values(lines, "result.outcome") == List.filled(8, finished_json(1_400, 3, 0))
   })
 }
 
@@ -212,13 +212,13 @@ test "a cancel stops its own call partway, and no other" with scenarios {
     b += send_until_answered("b", "", 1)
     expect answer_to(3, a) + "\n" == result(3, `{"was_running":true}`)
     expect values(answer_to(1, a), "result.outcome.reason") == [`"canceled"`]
-    expect values(answer_to(2, a), "result.outcome") == [finished(1_400, 3, 0)]
-    expect values(answer_to(1, b), "result.outcome") == [finished(1_400, 3, 0)]
+    expect values(answer_to(2, a), "result.outcome") == [finished_json(1_400, 3, 0)]
+    expect values(answer_to(1, b), "result.outcome") == [finished_json(1_400, 3, 0)]
 
     // A cancel that comes too late doesn't carry over to the next call with that id.
     expect send("a", call(3, "cancel", `{"id":1}`)) == result(3, `{"was_running":false}`)
     again = send_until_answered("a", call(1, "scenario", `{"progress_every":0}`), 1)
-    expect values(again, "result.outcome") == [finished(1_400, 3, 0)]
+    expect values(again, "result.outcome") == [finished_json(1_400, 3, 0)]
   })
 }
 
@@ -227,7 +227,8 @@ test "a client that stops reading, or leaves, holds up nobody else" with scenari
     _ = start_slow_calls("a", call(1, "scenario", `{}`) + call(2, "scenario", `{}`))
     if each(true, false) { close("a") }
     load_hillside("b")
-    expect values(send("b", call(1, "scenario", `{}`)), "result.outcome") == [finished(5, 50, 0)]
+    expect values(send("b", call(1, "scenario", `{}`)), "result.outcome")
+      == [finished_json(5, 50, 0)]
   })
 }
 
@@ -251,12 +252,14 @@ test "a comparison reports each child, and then ranks them" with scenarios {
     load_hillside("a")
     lines = send("a", call(1, "compare", `{"progress_every":0}`))
     expect lines.lines()[0]
-      == `{"jsonrpc":"2.0","method":"child","params":{"id":1,"outcome":` + finished(5, 50, 0) + "}}"
+      == `{"jsonrpc":"2.0","method":"child","params":{"id":1,"outcome":`
+        + finished_json(5, 50, 0)
+        + "}}"
     expect values(lines, "params.lane") == [`"elm-oak"`, `"oak-school"`, `"elm-park"`]
     expect answer_to(1, lines) + "\n" == result(
       1,
       [
-        `{"status":"finished","baseline":` + finished(5, 50, 0) + `,"ranking":[`,
+        `{"status":"finished","baseline":` + finished_json(5, 50, 0) + `,"ranking":[`,
         `{"rank":1,"lane":"elm-park","minutes":5,"sheltered":40,"stranded":10,"cut_off":0},`,
         `{"rank":2,"lane":"oak-school","minutes":13,"sheltered":50,"stranded":0,"cut_off":0},`,
         `{"rank":3,"lane":"elm-oak","minutes":9,"sheltered":50,"stranded":0,"cut_off":0}],`,
@@ -326,31 +329,23 @@ test "a comparison that's canceled late ranks only the children that finished" w
   })
 }
 
-fn near_and_far(minutes_to_park: Int) -> Text {
-  json.encode(
-    describe(
-      [("near", 10), ("far", 10)],
-      [("hall", 10), ("park", 100)],
-      [("far", "near", 30, 10), ("near", "hall", 1, 10), ("near", "park", 2, 10)],
-    )
-  ).replace(`"minutes":2`, `"minutes":` + "{minutes_to_park}")
-}
-
 test "a load that's refused leaves no neighborhood, until one succeeds" with scenarios {
   with_server(() => {
-    _ = send("a", call(0, "load", near_and_far(2)))
+    town = json.encode(near_and_far())
+    _ = send("a", call(0, "load", town))
     if each(true, false) {
-      expect values(send("a", call(1, "load", near_and_far(0))), "error.code") == ["-32602"]
+      expect values(send("a", load_line(10, :bad_number, has_id: true)), "error.code") == ["-32602"]
     } else {
-      expect send("a", notification("load", near_and_far(0))) == ""
+      expect send("a", load_line(10, :bad_number, has_id: false)) == ""
     }
 
     for method in ["scenario", "rehearse", "compare"] {
       expect send("a", call(2, method, `{}`)) == refusal(2, -32001, "load a neighborhood first")
     }
 
-    _ = send("a", call(3, "load", near_and_far(2)))
-    expect values(send("a", call(4, "scenario", `{}`)), "result.outcome") == [finished(31, 20, 0)]
+    _ = send("a", call(3, "load", town))
+    expect values(send("a", call(4, "scenario", `{}`)), "result.outcome")
+      == [finished_json(31, 20, 0)]
   })
 }
 
@@ -423,7 +418,8 @@ test "without an id, a load is obeyed in silence, and a drill isn't run" with sc
     expect send("a", notification("load", `{}`)) == ""
     expect send("a", notification("load", json.encode(hillside()))) == ""
     expect send("a", notification(each("scenario", "rehearse", "compare"), `{}`)) == ""
-    expect values(send("a", call(1, "scenario", `{}`)), "result.outcome") == [finished(5, 50, 0)]
+    expect values(send("a", call(1, "scenario", `{}`)), "result.outcome")
+      == [finished_json(5, 50, 0)]
   })
 }
 
@@ -493,7 +489,7 @@ test "a rehearsal counts everyone in each minute, and then answers" with scenari
     expect answer_to(1, lines) + "\n" == result(
       1,
       [
-        `{"outcome":` + finished(3, 4, 3),
+        `{"outcome":` + finished_json(3, 4, 3),
         `,"cards":[{"block":"a","shelter":"east","lanes":["a-east-1"],"start":0}]`,
         `,"blocks":[{"block":"a","sheltered":4,"stranded":0,"diverted":0,"last_arrival":3},`,
         `{"block":"lone","sheltered":0,"stranded":3,"diverted":0}]`,
@@ -517,11 +513,11 @@ test "a rehearsal takes cards, and a scenario's parameters" with scenarios {
     expect send("a", call(1, "rehearse", `{}`)) == refusal(1, -32001, "load a neighborhood first")
     load_hillside("a")
     better = send("a", call(1, "rehearse", "\{{better_cards}}"))
-    expect values(better, "result.outcome") == [finished(9, 50, 0)]
+    expect values(better, "result.outcome") == [finished_json(9, 50, 0)]
 
     blocked = send("a", call(1, "rehearse", `{"closed":["oak-school"],"progress_every":8}`))
     expect values(blocked, "params.minute") == ["0", "8", "16"]
-    expect values(blocked, "result.outcome") == [finished(17, 50, 0)]
+    expect values(blocked, "result.outcome") == [finished_json(17, 50, 0)]
     expect values(send("a", call(1, "rehearse", `{"max_minutes":10}`)), "result.outcome") == [
       `{"status":"cut_short","reason":"out_of_time","minutes_planned":10,`
         + `"sheltered":40,"waiting":10,"stranded":0}`,
@@ -602,7 +598,7 @@ test "rehearsals and scenarios share a connection's eight calls" with scenarios 
       List.filled_by(9, i => call(i, if i % 2 == 0 { "rehearse" } else { "scenario" }, `{}`))
     lines = send_until_answered("a", requests.join(""), 9)
     expect values(answer_to(8, lines), "error.code") == ["-32002"]
-    expect values(lines, "result.outcome") == List.filled(8, finished(1_400, 3, 0))
+    expect values(lines, "result.outcome") == List.filled(8, finished_json(1_400, 3, 0))
   })
 }
 
@@ -613,7 +609,7 @@ test "a cancel stops its own rehearsal partway, and no other" with scenarios {
     canceled = answer_to(1, lines)
     expect values(canceled, "result.outcome.reason") == [`"canceled"`]
     expect values(canceled, "result.outcome.waiting") == ["3"]
-    expect values(answer_to(2, lines), "result.outcome") == [finished(1_400, 3, 0)]
+    expect values(answer_to(2, lines), "result.outcome") == [finished_json(1_400, 3, 0)]
   })
 }
 
@@ -622,7 +618,7 @@ test "a comparison with cards rehearses them in every child" with scenarios {
     load_hillside("a")
     lines = send("a", call(1, "compare", "\{{better_cards}}"))
     expect values(lines, "result.status") == [`"finished"`]
-    expect values(lines, "result.baseline") == [finished(9, 50, 0)]
+    expect values(lines, "result.baseline") == [finished_json(9, 50, 0)]
     expect values(lines, "result.ranking") == [
       `[{"rank":1,"lane":"elm-park","minutes":7,"sheltered":40,"stranded":10,"cut_off":0},`
         + `{"rank":2,"lane":"oak-school","minutes":13,"sheltered":50,"stranded":0,"cut_off":0},`
@@ -652,7 +648,7 @@ test "a comparison's children go to their backups" with scenarios {
     params = `{"closures":["oak-school","school-clinic"],"cards":` + json.encode(given) + "}"
     lines = send("a", call(1, "compare", params))
     answer = json.parse(answer_to(1, lines)).at("result").decode<Comparison>()
-    expect values(lines, "result.baseline") == [finished(9, 70, 0)]
+    expect values(lines, "result.baseline") == [finished_json(9, 70, 0)]
     expect answer.ranking.map(entry => "{entry.rank} {entry.lane} {entry.minutes}") == ranking
     expect answer.ranking.all(entry => entry.sheltered == 70 and entry.stranded == 0)
   })
@@ -684,9 +680,9 @@ test "an empty list of cards is rehearsed too, beside calls that are planned" wi
       () => tasks.map_index(2, i => send_until_answered("client-{i}", requests, 5)),
     )
     for lines in replies {
-      expect values(answer_to(1, lines), "result.baseline") == [finished(14, 50, 0)]
-      expect values(answer_to(2, lines), "result.baseline") == [finished(5, 50, 0)]
-      expect values(answer_to(3, lines), "result.outcome") == [finished(9, 50, 0)]
+      expect values(answer_to(1, lines), "result.baseline") == [finished_json(14, 50, 0)]
+      expect values(answer_to(2, lines), "result.baseline") == [finished_json(5, 50, 0)]
+      expect values(answer_to(3, lines), "result.outcome") == [finished_json(9, 50, 0)]
     }
   })
 }

@@ -1,22 +1,23 @@
 import ./model { most_sheltered }
-import ./samples { build, closing, hillside_closing, planned, random_scenario }
+import ./runs { run_planner }
+import ./samples { build, closing, hillside_closing, random_scenario }
 
 test "a narrow lane lets its capacity through in each minute" {
   scenario = closing(build([("a", 25)], [("s", 99)], [("a", "s", 3, 10)]))
-  expect List.filled_by(7, deadline => Int(planned(scenario, deadline).sheltered))
+  expect List.filled_by(7, deadline => Int(run_planner(scenario, deadline).sheltered))
     == [0, 0, 0, 10, 20, 25, 25]
-  expect planned(scenario).minute == 5
+  expect run_planner(scenario).minute == 5
 }
 
 test "the time stops growing once only the stranded are left" {
-  planner = planned(hillside_closing([2]))
+  planner = run_planner(hillside_closing([2]))
   expect (planner.minute, planner.sheltered) == (5, 40)
-  expect planned(hillside_closing([1, 2])).minute == 0
+  expect run_planner(hillside_closing([1, 2])).minute == 0
 }
 
 test "people who took the near shelter give it up to those who have no other in reach" {
   lanes = [("a", "near", 1, 10), ("a", "far", 6, 10), ("b", "near", 7, 10)]
-  planner = planned(closing(build([("a", 10), ("b", 10)], [("near", 10), ("far", 10)], lanes)))
+  planner = run_planner(closing(build([("a", 10), ("b", 10)], [("near", 10), ("far", 10)], lanes)))
   expect planner.minute == 7
 }
 

@@ -1,7 +1,8 @@
-import ./drill
 import ./grouping
 import ./plan { Plan }
-import ./samples { has_room, planned, random_scenario }
+import ./plan_checks { has_room }
+import ./runs { run_plan, run_planner }
+import ./samples { random_scenario }
 
 // Takes one person out of the plan, and walks them down their route a minute at a time.
 fn soonest_arrival(plan: Plan, number: Size) -> Size {
@@ -19,7 +20,7 @@ fn soonest_arrival(plan: Plan, number: Size) -> Size {
 }
 
 fn expect_no_needless_wait(scenario: Scenario) {
-  plan = drill.route(scenario, 1_440, _ => {}, () => none).conclude().plan
+  plan = run_plan(scenario).plan
   for number, group in plan.groups { expect group.arrival() == soonest_arrival(plan, number) }
 }
 
@@ -35,7 +36,7 @@ test "nobody could in a fixed three thousand neighborhoods either" {
 test "the check passes just the plans that the slow model does, before anyone is moved up" {
   var refused = 0
   for seed in 0..3_000 {
-    planner = planned(random_scenario(u32(seed)))
+    planner = run_planner(random_scenario(u32(seed)))
     plan = Plan(planner.scenario, grouping.groups_of(planner))
     soonest = List.filled_by(plan.groups.size, number => soonest_arrival(plan, number))
     passes = keeps_nobody_waiting(plan.scenario, plan.groups, planner.minute)

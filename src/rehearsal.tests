@@ -1,21 +1,9 @@
-import ./cards { CardEntry }
 import ./neighborhood { max_minutes }
+import ./runs { finished, out_of_time, run_rehearsal }
 import ./samples { build, card, cards_for, closing, hillside_closing }
 
-fn rehearse(
-  scenario: Scenario,
-  entries: [CardEntry] = [],
-  time_limit: TimeLimit = max_minutes,
-) -> Rehearsal {
-  run(scenario, cards_for(scenario, entries), time_limit, _ => {}, () => none)
-}
-
-fn finished(minutes: Size, sheltered: Size, stranded: Size) -> Outcome {
-  :finished(Finished { minutes, sheltered, stranded })
-}
-
 test "those who are turned away walk back to a shelter that has room" {
-  rehearsal = rehearse(hillside_closing([]))
+  rehearsal = run_rehearsal(hillside_closing([]))
   expect rehearsal.outcome == finished(14, 50, 0)
   expect rehearsal.minutes_lost == [30, 40, 5]
 }
@@ -37,14 +25,9 @@ test "each minute is announced, and nobody is stranded until they're turned away
 }
 
 test "a time limit cuts a rehearsal short, unless it's just enough" {
-  expect rehearse(hillside_closing([]), time_limit: 14).outcome == finished(14, 50, 0)
-  expect rehearse(hillside_closing([]), time_limit: 13).outcome == :cut_short(CutShort {
-    reason: :out_of_time,
-    minutes_planned: 13,
-    sheltered: 45,
-    waiting: 5,
-    stranded: 0,
-  })
+  expect run_rehearsal(hillside_closing([]), time_limit: 14).outcome == finished(14, 50, 0)
+  expect run_rehearsal(hillside_closing([]), time_limit: 13).outcome
+    == out_of_time(13, sheltered: 45, waiting: 5, stranded: 0)
 }
 
 test "an interruption stops it between minutes, unless it has finished" {
@@ -59,14 +42,14 @@ test "an interruption stops it between minutes, unless it has finished" {
 
 test "nobody learns of a closure before their start, even if it's the last minute" {
   scenario = closing(build([("a", 1)], [("s", 1)], [("a", "s", 1, 1)]), [0])
-  expect rehearse(scenario, [card("a", "s", start: 1_440)]).outcome == finished(1_440, 0, 1)
+  expect run_rehearsal(scenario, [card("a", "s", start: 1_440)]).outcome == finished(1_440, 0, 1)
 }
 
 test "people on their card walk past a shelter that has room" {
   scenario = closing(build([("a", 2)], [("s", 9), ("t", 9)], [("a", "s", 1, 9), ("s", "t", 1, 9)]))
-  expect rehearse(scenario, [card("a", "t")]).crowd.guests == [0, 0, 2]
+  expect run_rehearsal(scenario, [card("a", "t")]).crowd.guests == [0, 0, 2]
 }
 
 test "an empty neighborhood is finished in minute 0" {
-  expect rehearse(closing(build([], [], []))).outcome == finished(0, 0, 0)
+  expect run_rehearsal(closing(build([], [], []))).outcome == finished(0, 0, 0)
 }

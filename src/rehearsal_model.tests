@@ -7,10 +7,10 @@ import ./neighborhood {
   BlockEntry, Description, LaneEntry, Neighborhood, ShelterEntry, max_minutes,
 }
 import ./plan { Census }
-import ./rehearsal
 import ./rehearsal_report { BlockResult, LaneQueue, RehearsalReport }
 import ./report { ShelterUse }
-import ./samples { cards_for, checked, closing, is_drawn_as_shelter, random_scenario }
+import ./runs { run_rehearsal }
+import ./samples { checked, closing, is_drawn_as_shelter, random_scenario }
 import ./scenario { Scenario }
 
 const no_way = 1_000_000
@@ -326,8 +326,7 @@ fn each_kind_of_cards(town: Neighborhood, seed: u32) -> List<List<CardEntry>> {
 }
 
 fn real(scenario: Scenario, given: [CardEntry], time_limit: Size) -> RehearsalReport {
-  cards = cards_for(scenario, given)
-  RehearsalReport(rehearsal.run(scenario, cards, time_limit, _ => {}, () => none))
+  RehearsalReport(run_rehearsal(scenario, given, time_limit))
 }
 
 test "a rehearsal's whole answer is the model's" (seed: u32, time_limit: u8) {

@@ -1,8 +1,7 @@
-import ./drill { CutShort, Finished, TimeLimit }
+import ./drill { TimeLimit }
 import ./neighborhood { max_minutes }
-import ./samples {
-  build, card, cards_for, checked, closing, crossroads, hillside_closing, wider_hillside,
-}
+import ./runs { finished, out_of_time, run_rehearsal }
+import ./samples { build, card, checked, closing, crossroads, hillside_closing, wider_hillside }
 import ./scenario { Scenario }
 
 fn report_on(
@@ -10,12 +9,7 @@ fn report_on(
   entries: [CardEntry] = [],
   time_limit: TimeLimit = max_minutes,
 ) -> RehearsalReport {
-  cards = cards_for(scenario, entries)
-  RehearsalReport(rehearsal.run(scenario, cards, time_limit, _ => {}, () => none))
-}
-
-fn finished(minutes: Size, sheltered: Size, stranded: Size) -> Outcome {
-  :finished(Finished { minutes, sheltered, stranded })
+  RehearsalReport(run_rehearsal(scenario, entries, time_limit))
 }
 
 fn RehearsalReport.losses(self) -> List<Text> {
@@ -77,13 +71,7 @@ test "those who are turned away from the last room are stranded from that minute
 
 test "a rehearsal that's cut short counts its walkers as waiting, but its timeline doesn't" {
   answer = report_on(hillside_closing([]), time_limit: 10)
-  expect answer.outcome == :cut_short(CutShort {
-    reason: :out_of_time,
-    minutes_planned: 10,
-    sheltered: 40,
-    waiting: 10,
-    stranded: 0,
-  })
+  expect answer.outcome == out_of_time(10, sheltered: 40, waiting: 10, stranded: 0)
 
   expect answer.timeline.size == 11 and answer.counts_in(10) == (0, 10, 40, 0)
 }

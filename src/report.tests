@@ -1,9 +1,12 @@
 import ./drill { TimeLimit }
+import ./runs { finished, run_plan }
 import ./safety { Group, Leg }
-import ./samples { build, closing, hillside_closing, is_drawn_as_shelter, random_scenario }
+import ./samples {
+  build, checked, closing, hillside_closing, is_drawn_as_shelter, near_and_far, random_scenario,
+}
 
 fn report_on(scenario: Scenario, time_limit: TimeLimit = 999) -> Report {
-  Report(drill.route(scenario, time_limit, _ => {}, () => none).conclude())
+  Report(run_plan(scenario, time_limit))
 }
 
 test "a report names the routes, the bottleneck and who is left" {
@@ -99,7 +102,7 @@ fn place_named(name: Str, neighborhood: Neighborhood) -> Size {
 test "a report's names lead back to the plan that was checked" (seed: u32, time_limit: u8) {
   scenario = random_scenario(seed)
   neighborhood = scenario.neighborhood
-  concluded = drill.route(scenario, time_limit, _ => {}, () => none).conclude()
+  concluded = run_plan(scenario, time_limit)
   report = Report(concluded)
   groups = report.routes.flat_map(route => groups_on(route, neighborhood))
   expect groups.map(group => "{group}").sorted()
@@ -151,12 +154,6 @@ test "an area is short of room exactly if open lanes lead from it to a shelter" 
   }
 }
 
-// Far's people take 31 minutes to reach the hall, so near's have to leave it to them.
-fn near_and_far(to_park: (Str, Str, Int, Int)) -> Report {
-  lanes = [("far", "near", 30, 10), ("near", "hall", 1, 10), to_park]
-  report_on(closing(build([("near", 10), ("far", 10)], [("hall", 10), ("park", 100)], lanes)))
-}
-
 fn departures(report: Report, block: Str, shelter: Str) -> List<Departure> {
   report.routes
     .filter(route => route.block == block and route.shelter == shelter)
@@ -164,8 +161,8 @@ fn departures(report: Report, block: Str, shelter: Str) -> List<Departure> {
 }
 
 test "people aren't kept at home while their lane and their shelter stand empty" {
-  report = near_and_far(("near", "park", 2, 10))
-  expect report.outcome is :finished(drill.Finished { minutes: 31, sheltered: 20, stranded: 0 })
+  report = report_on(closing(checked(near_and_far())))
+  expect report.outcome == finished(31, 20, 0)
   expect departures(report, "far", "hall")
     == [Departure { people: 10, enters: [0, 30], arrives: 31 }]
   expect departures(report, "near", "park") == [Departure { people: 10, enters: [0], arrives: 2 }]
@@ -173,13 +170,13 @@ test "people aren't kept at home while their lane and their shelter stand empty"
 }
 
 test "they only wait at home for as long as their lane is busy" {
-  report = near_and_far(("near", "park", 2, 4))
+  report = report_on(closing(checked(near_and_far(to_park: ("near", "park", 2, 4)))))
   expect departures(report, "near", "park").map(group => (group.people, group.arrives))
     == [(4, 2), (4, 3), (2, 4)]
 }
 
 test "nor do they stand outside one shelter on their way to another" {
-  report = near_and_far(("hall", "park", 1, 10))
+  report = report_on(closing(checked(near_and_far(to_park: ("hall", "park", 1, 10)))))
   expect report.outcome is :finished(drill.Finished { minutes: 31, .. })
   expect departures(report, "near", "park")
     == [Departure { people: 10, enters: [0, 1], arrives: 2 }]

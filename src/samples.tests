@@ -1,12 +1,7 @@
-// Neighborhoods for the other tests.
+// Neighborhoods and cards for the other tests.
 import random
 import ./cards { CardEntry, Cards }
-import ./neighborhood {
-  BlockEntry, Description, LaneEntry, Neighborhood, Place, ShelterEntry, max_minutes,
-}
-import ./plan { Plan }
-import ./planner { Planner }
-import ./safety { Group }
+import ./neighborhood { BlockEntry, Description, LaneEntry, Neighborhood, Place, ShelterEntry }
 import ./scenario { Scenario }
 
 // Each lane is (from, to, minutes, capacity), and is named "from-to".
@@ -69,6 +64,15 @@ pub fn crossroads() -> Description {
   description
 }
 
+// Far's people take 31 minutes to reach the hall, so near's have to leave it to them.
+pub fn near_and_far(to_park: (Str, Str, Int, Int) = ("near", "park", 2, 10)) -> Description {
+  describe(
+    [("near", 10), ("far", 10)],
+    [("hall", 10), ("park", 100)],
+    [("far", "near", 30, 10), ("near", "hall", 1, 10), to_park],
+  )
+}
+
 pub fn card(
   block: Str,
   shelter: Str,
@@ -123,49 +127,4 @@ pub fn is_drawn_as_shelter(place: Place) -> Bool { place.name.starts_with("s") }
 
 pub fn checked(description: Description) -> Neighborhood {
   Neighborhood(description) catch e { panic("{e.message}") }
-}
-
-// Plans until everyone who can be is sheltered, or until the deadline.
-pub fn planned(scenario: Scenario, deadline: Size = max_minutes) -> Planner {
-  var planner = Planner(scenario)
-  loop {
-    while planner.route_more() {}
-    if planner.is_done() or planner.minute == deadline { return planner }
-    planner.allow_another_minute()
-  }
-}
-
-// Whether one more person could enter the lane from this end, without getting in anyone's way.
-pub fn has_room(
-  scenario: Scenario,
-  groups: [Group],
-  number: Size,
-  from: Size,
-  start: Size,
-) -> Bool {
-  lane = scenario.neighborhood.lanes[number]
-  var entering = 0
-  for group in groups {
-    for leg in group.legs {
-      if leg.lane != number { continue }
-      if leg.from != from and leg.start < start + lane.minutes and start < leg.end { return false }
-      if leg.start == start { entering += group.people }
-    }
-  }
-
-  entering < lane.capacity and not scenario.closed.has(number)
-}
-
-pub fn expect_no_harm(plan: Plan) {
-  for group in plan.groups {
-    expect Set.of(group.legs.map(leg => Size(leg.to)) + [group.home()]).size == group.legs.size + 1
-  }
-
-  // Nobody meets anyone head-on in a lane.
-  legs = plan.groups.flat_map(group => group.legs)
-  for a in legs {
-    expect not legs.any(
-      b => a.lane == b.lane and a.from == b.to and a.start < b.end and b.start < a.end
-    )
-  }
 }
