@@ -103,7 +103,7 @@ test "narrowing any bottleneck would shelter fewer, by as much as it's full" (
   expect_each_one_to_matter(random_scenario(seed), deadline)
 }
 
-test "it would in a fixed thousand neighborhoods too" {
+test "narrowing any bottleneck would shelter fewer, in a fixed thousand neighborhoods" {
   set_time_limit(120s)
   for seed in 0..1_000 {
     expect_each_one_to_matter(random_scenario(u32(seed)), if seed % 2 == 0 { 5 } else { 999 })
@@ -131,7 +131,7 @@ test "a shelter is listed exactly if more room would help, and a lane only with 
   expect_someone_waiting_for_each(random_scenario(seed), deadline)
 }
 
-test "that holds in a fixed thousand neighborhoods too" {
+test "someone is waiting for each bottleneck, in a fixed thousand neighborhoods" {
   set_time_limit(120s)
   for seed in 0..1_000 {
     expect_someone_waiting_for_each(random_scenario(u32(seed)), if seed % 2 == 0 { 5 } else { 999 })

@@ -19,7 +19,7 @@ test "a block with no card gets the shortest walk to the nearest shelter" {
   ]
 }
 
-test "it isn't sent to a shelter of size 0, and gets no card if it can reach no other" {
+test "a block with no card isn't sent to a shelter of size 0, even if it can reach no other" {
   expect filled(crossroads(), [])[..2] == [Card { shelter: 3, lanes: [2], start: 0 }, none]
 }
 

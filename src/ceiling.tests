@@ -24,7 +24,7 @@ test "the planner's cut gives a ceiling that its plan reaches" (seed: u32) {
   expect_an_exact_ceiling_in_every_minute(random_scenario(seed))
 }
 
-test "it does in a fixed thousand neighborhoods too" {
+test "the planner's cut gives an exact ceiling, in a fixed thousand neighborhoods" {
   set_time_limit(120s)
   for seed in 0..1_000 {
     expect_an_exact_ceiling_in_every_minute(random_scenario(u32(seed)))

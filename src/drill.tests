@@ -65,7 +65,7 @@ test "a drill can't end on the word of a planner that gave up too soon" {
   expect tasks.isolated(() => routed.conclude().outcome) fails tasks.StopReport { .. }
 }
 
-test "nor can it finish with a plan that's slower than it needs to be" {
+test "a drill can't finish with a plan that's slower than it needs to be" {
   sim.allow_panics(1)
   scenario = hillside_closing([])
   var planner = run_planner(scenario, deadline: 4)

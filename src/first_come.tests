@@ -15,7 +15,7 @@ test "the nearer block gets the room, whichever is listed first" {
   expect (sheltered_from(plan, 0), sheltered_from(plan, 1)) == if a < b { (10, 2) } else { (2, 10) }
 }
 
-test "a farther block gets it ahead of those who are still queuing at a nearer one" {
+test "a farther block gets the room ahead of those who are still queuing at a nearer one" {
   lanes = [("near", "s", 1, 1), ("far", "s", 4, 10)]
   plan = run_plan(closing(build([("near", 10), ("far", 5)], [("s", 9)], lanes))).plan
   expect (sheltered_from(plan, 0), sheltered_from(plan, 1)) == (4, 5)
@@ -23,7 +23,7 @@ test "a farther block gets it ahead of those who are still queuing at a nearer o
 
 // All of far were once left at home, though they can be at the hall by minute 5 and its places went
 // to people from near who got there after minute 10.
-test "that holds too when the first to arrive move on to another shelter" {
+test "room goes to the next to arrive when the first move on to another shelter" {
   lanes = [("near", "hall", 1, 1), ("hall", "field", 9, 1), ("far", "hall", 5, 3)]
   scenario = closing(build([("near", 20), ("far", 3)], [("hall", 3), ("field", 10)], lanes))
   whole = run_plan(scenario)
@@ -68,7 +68,7 @@ test "nobody is stranded who could get to a shelter before one of its guests" (s
   expect_first_come_first_sheltered(random_scenario(seed))
 }
 
-test "nobody is in a fixed three thousand neighborhoods either" {
+test "scarce room goes to the first to arrive, in a fixed three thousand neighborhoods" {
   set_time_limit(120s)
   for seed in 0..3_000 {
     expect_first_come_first_sheltered(random_scenario(u32(seed)))

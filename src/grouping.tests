@@ -48,7 +48,7 @@ test "the planner always has a safe plan, with all of its people" (seed: u32) {
   expect_a_plan_after_every_search(random_scenario(seed))
 }
 
-test "it does in a fixed thousand neighborhoods too" {
+test "the planner always has a safe plan, in a fixed thousand neighborhoods" {
   set_time_limit(120s)
   for seed in 0..1_000 { expect_a_plan_after_every_search(random_scenario(u32(seed))) }
 }

@@ -1,6 +1,6 @@
 type Minute = Int where 0 <= it <= max_minutes
 
-test "it finds what a plain set would, from every minute" (added: List<Minute>, removals: u8) {
+test "a search from any minute finds what a plain set would" (added: List<Minute>, removals: u8) {
   var minutes = Minutes(), members = Set<Int>()
   for i, minute in added + [each(0, 63, 64, max_minutes)] {
     minutes.set(minute, true)

@@ -38,7 +38,7 @@ test "each minute shelters as many as any plan could" (seed: u32) {
   expect_the_most_in_every_minute(random_scenario(seed))
 }
 
-test "it does so in a fixed thousand neighborhoods too" {
+test "each minute shelters as many as any plan could, in a fixed thousand neighborhoods" {
   set_time_limit(120s)
   for seed in 0..1_000 { expect_the_most_in_every_minute(random_scenario(u32(seed))) }
 }

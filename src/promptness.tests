@@ -28,12 +28,12 @@ test "nobody in a finished plan could arrive sooner by their own route" (seed: u
   expect_no_needless_wait(random_scenario(seed))
 }
 
-test "nobody could in a fixed three thousand neighborhoods either" {
+test "nobody could arrive sooner by their own route, in a fixed three thousand neighborhoods" {
   set_time_limit(120s)
   for seed in 0..3_000 { expect_no_needless_wait(random_scenario(u32(seed))) }
 }
 
-test "the check passes just the plans that the slow model does, before anyone is moved up" {
+test "the check for needless waits agrees with the slow model, before anyone is moved up" {
   var refused = 0
   for seed in 0..3_000 {
     planner = run_planner(random_scenario(u32(seed)))

@@ -30,7 +30,7 @@ test "a time limit cuts a rehearsal short, unless it's just enough" {
     == out_of_time(13, sheltered: 45, waiting: 5, stranded: 0)
 }
 
-test "an interruption stops it between minutes, unless it has finished" {
+test "an interruption stops a rehearsal between minutes, unless it has finished" {
   scenario = hillside_closing([])
   expect run(scenario, cards_for(scenario), max_minutes, _ => {}, () => :canceled).outcome
     is :cut_short(CutShort { reason: :canceled, minutes_planned: 0, waiting: 50, .. })

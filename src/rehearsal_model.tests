@@ -336,7 +336,7 @@ test "a rehearsal's whole answer is the model's" (seed: u32, time_limit: u8) {
   }
 }
 
-test "and so it is for a thousand neighborhoods, each played to its end" {
+test "a rehearsal that's played to its end is the model's, in a fixed thousand neighborhoods" {
   set_time_limit(120s)
   for seed in 0..1_000 {
     scenario = random_scenario(u32(seed))
@@ -374,7 +374,7 @@ fn street_of_shelters(seed: u32) -> (Scenario, List<CardEntry>) {
   (closing(checked(Description { blocks, shelters, lanes }), closed), given)
 }
 
-test "and where backups fill while people queue outside other shelters" {
+test "a rehearsal is the model's where backups fill while people queue outside other shelters" {
   set_time_limit(120s)
   for seed in 0..500 {
     (scenario, given) = street_of_shelters(u32(seed))

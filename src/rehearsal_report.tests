@@ -113,7 +113,7 @@ test "those who are turned away go to their backup, and leave the nearest room t
   expect answer.cards.map(entry => entry.backup) == ["park", none, none]
 }
 
-test "without that backup they take the room that another block counts on" {
+test "without a backup, those who are turned away take the room that another block counts on" {
   answer = report_on(wider_closing([]), [card("elm", "school"), card("ash", "clinic", start: 6)])
   expect answer.outcome == finished(16, 70, 0)
   expect answer.detours() == [(10, 7), (0, 3), (5, 16)]

@@ -169,13 +169,13 @@ test "people aren't kept at home while their lane and their shelter stand empty"
   expect report.timeline.map(census => Int(census.sheltered)) == [0, 0] + List.filled(29, 10) + [20]
 }
 
-test "they only wait at home for as long as their lane is busy" {
+test "people only wait at home for as long as their lane is busy" {
   report = report_on(closing(checked(near_and_far(to_park: ("near", "park", 2, 4)))))
   expect departures(report, "near", "park").map(group => (group.people, group.arrives))
     == [(4, 2), (4, 3), (2, 4)]
 }
 
-test "nor do they stand outside one shelter on their way to another" {
+test "people don't stand outside one shelter on their way to another" {
   report = report_on(closing(checked(near_and_far(to_park: ("hall", "park", 1, 10)))))
   expect report.outcome is :finished(drill.Finished { minutes: 31, .. })
   expect departures(report, "near", "park")
