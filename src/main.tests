@@ -5,8 +5,8 @@ import tasks
 import server/scenarios { checkpoint, close, send_sigterm, wait, write_bytes, write_bytes_until }
 import ./samples { crossroads, describe, hillside }
 import ./protocol/client {
-  answer_to, better_cards, call, finished_json, load_hillside, refusal, send, send_until_answered,
-  slow_drill, start_slow_calls, values,
+  answer_to, better_cards, call, finished_json, load_hillside, load_town, refusal, send,
+  send_until_answered, slow_drill, start_slow_calls, values,
 }
 
 pub fn with_server(scene: fn()) {
@@ -97,7 +97,7 @@ test "an empty list of cards is rehearsed too, beside calls that are planned" wi
 
 test "a connection has at most eight calls, each with its own id" with scenarios {
   with_server(() => {
-    _ = send("a", call(0, "load", json.encode(slow_drill())))
+    load_town("a", slow_drill())
     requests = [1, 2, 3, 4, 5, 6, 7, 8, 9, 1].map(id => call(id, "scenario", `{}`))
     lines = send_until_answered("a", requests.join(""), 10)
     expect values(lines, "error.code") == ["-32002", "-32600"]
@@ -107,7 +107,7 @@ test "a connection has at most eight calls, each with its own id" with scenarios
 
 test "rehearsals and scenarios share a connection's eight calls" with scenarios {
   with_server(() => {
-    _ = send("a", call(0, "load", json.encode(slow_drill())))
+    load_town("a", slow_drill())
     requests =
       List.filled_by(9, i => call(i, if i % 2 == 0 { "rehearse" } else { "scenario" }, `{}`))
     lines = send_until_answered("a", requests.join(""), 9)

@@ -64,6 +64,11 @@ pub fn crossroads() -> Description {
   description
 }
 
+// The hall has room for everyone, but a's people can only leave at one a minute.
+pub fn narrow_and_wide() -> Description {
+  describe([("a", 10), ("b", 10)], [("hall", 20)], [("a", "hall", 1, 1), ("b", "hall", 1, 10)])
+}
+
 // Far's people take 31 minutes to reach the hall, so near's have to leave it to them.
 pub fn near_and_far(to_park: (Str, Str, Int, Int) = ("near", "park", 2, 10)) -> Description {
   describe(

@@ -7,8 +7,8 @@ import ../main { with_server }
 import ../neighborhood { Description, LaneEntry }
 import ../samples { hillside }
 import ./client {
-  answer_to, call, finished_json, result, send, send_until_answered, slow_drill, start_slow_calls,
-  values,
+  answer_to, call, finished_json, load_town, result, send, send_until_answered, slow_drill,
+  start_slow_calls, values,
 }
 
 test "a cancel stops its own call partway, and no other" with scenarios {
@@ -70,7 +70,7 @@ test "a comparison that's canceled late ranks only the children that finished" w
       capacity: 3,
     })
 
-    _ = send("a", call(0, "load", json.encode(Description { ..slow_drill(), lanes })))
+    load_town("a", Description { ..slow_drill(), lanes })
     var lines = write_bytes("a", call(1, "compare", `{}`), 0s).bytes().utf8_lossy()
     wait(1s)
     lines += send_until_answered("a", call(2, "cancel", `{"id":1}`), 2)

@@ -27,6 +27,12 @@ pub fn finished_json(minutes: Int, sheltered: Int, stranded: Int) -> Text {
     + "\"minutes\":{minutes},\"sheltered\":{sheltered},\"stranded\":{stranded}}"
 }
 
+pub fn out_of_time_json(minutes_planned: Int, sheltered: Int, waiting: Int, stranded: Int) -> Text {
+  `{"status":"cut_short","reason":"out_of_time",`
+    + "\"minutes_planned\":{minutes_planned},\"sheltered\":{sheltered},"
+    + "\"waiting\":{waiting},\"stranded\":{stranded}}"
+}
+
 // Sends text on the named connection, which stays open, and returns what arrives within a second.
 pub fn send(connection: Str, text: Str) -> Text {
   write_bytes(connection, text, 1s).bytes().utf8_lossy()
@@ -38,6 +44,10 @@ pub fn send_until_answered(connection: Str, text: Str, answers: Int) -> Text {
   })
 
   reply.bytes().utf8_lossy()
+}
+
+pub fn load_town(connection: Str, town: Description) {
+  expect values(send(connection, call(0, "load", json.encode(town))), "result") != []
 }
 
 pub fn load_hillside(connection: Str) {
@@ -52,7 +62,7 @@ pub fn slow_drill() -> Description {
 
 // Starts calls on the slow drill, and returns the first of their lines without reading the rest.
 pub fn start_slow_calls(connection: Str, requests: Str) -> Text {
-  _ = send(connection, call(0, "load", json.encode(slow_drill())))
+  load_town(connection, slow_drill())
   first = write_bytes(connection, requests, 0s).bytes().utf8_lossy()
   wait(1s)
   first

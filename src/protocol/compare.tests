@@ -4,9 +4,10 @@ import server/scenarios
 import ../cards { CardEntry }
 import ../comparison { Comparison }
 import ../main { with_server }
-import ../samples { card, describe, wider_hillside }
+import ../samples { card, describe, narrow_and_wide, wider_hillside }
 import ./client {
-  answer_to, better_cards, call, finished_json, load_hillside, refusal, result, send, values,
+  answer_to, better_cards, call, finished_json, load_hillside, load_town, out_of_time_json, refusal,
+  result, send, values,
 }
 
 test "a comparison reports each child, and then ranks them" with scenarios {
@@ -46,6 +47,24 @@ test "a comparison tries the lanes that it's given, or else the open ones" with 
   })
 }
 
+test "a comparison of no closures runs just its baseline, and none can be listed twice"
+    with scenarios {
+  with_server(() => {
+    load_town("a", narrow_and_wide())
+    lines = send("a", call(1, "compare", `{"closures":[]}`))
+    baseline = finished_json(10, 20, 0)
+    expect values(lines, "result") == [
+      `{"status":"finished","baseline":`
+        + baseline
+        + `,"ranking":[],"cut_short":[],"not_started":[]}`,
+    ]
+    expect values(lines, "method").count(method => method == `"child"`) == 1
+    expect values(lines, "params.lane") == []
+    expect send("a", call(1, "compare", `{"closures":["a-hall","a-hall"]}`))
+      == refusal(1, -32602, "lane 'a-hall' is listed twice")
+  })
+}
+
 // The hall has room for ten, so every closure strands as many as live in a.
 fn ranking_when_short_of_room(in_a: Int, params: Str) -> List<Text> {
   town = describe(
@@ -54,7 +73,7 @@ fn ranking_when_short_of_room(in_a: Int, params: Str) -> List<Text> {
     [("a", "hall", 2, 10), ("b", "hall", 1, 10), ("b", "x", 1, 10)],
   )
 
-  _ = send("a", call(0, "load", json.encode(town)))
+  load_town("a", town)
   values(send("a", call(1, "compare", params)), "result.ranking")
 }
 
@@ -82,6 +101,18 @@ test "cutting more people off ranks ahead of a longer drill" with scenarios {
   })
 }
 
+test "those who can reach only a shelter of size 0 are stranded, but not cut off" with scenarios {
+  with_server(() => {
+    lanes = [("a", "shed", 1, 10), ("shed", "hall", 1, 10), ("b", "hall", 1, 10)]
+    load_town("a", describe([("a", 5), ("b", 7)], [("shed", 0), ("hall", 20)], lanes))
+    expect values(send("a", call(1, "compare", each(`{}`, `{"cards":[]}`))), "result.ranking") == [
+      `[{"rank":1,"lane":"b-hall","minutes":2,"sheltered":5,"stranded":7,"cut_off":7},`
+        + `{"rank":2,"lane":"a-shed","minutes":1,"sheltered":7,"stranded":5,"cut_off":5},`
+        + `{"rank":3,"lane":"shed-hall","minutes":1,"sheltered":7,"stranded":5,"cut_off":0}]`,
+    ]
+  })
+}
+
 test "a comparison with cards rehearses them in every child" with scenarios {
   with_server(() => {
     load_hillside("a")
@@ -101,7 +132,7 @@ test "a comparison with cards rehearses them in every child" with scenarios {
 
 test "a comparison's children go to their backups" with scenarios {
   with_server(() => {
-    _ = send("a", call(0, "load", json.encode(wider_hillside())))
+    load_town("a", wider_hillside())
     cards = [
       card("elm", "park"),
       card("oak", "clinic", backup: "park"),
@@ -134,5 +165,20 @@ test "a child whose rehearsal runs out of time isn't ranked" with scenarios {
       `[{"lane":"oak-school","outcome":{"status":"cut_short","reason":"out_of_time",`
         + `"minutes_planned":12,"sheltered":45,"waiting":5,"stranded":0}}]`,
     ]
+  })
+}
+
+test "a closure that's cut short has no rank, though it may be worse than rank 1" with scenarios {
+  with_server(() => {
+    load_town("a", narrow_and_wide())
+    lines = send("a", call(1, "compare", `{"max_minutes":5}`))
+    expect values(lines, "result.status") == [`"cut_short"`]
+    expect values(lines, "result.baseline")
+      == [out_of_time_json(5, sheltered: 15, waiting: 5, stranded: 0)]
+    expect values(lines, "result.ranking")
+      == [`[{"rank":1,"lane":"a-hall","minutes":1,"sheltered":10,"stranded":10,"cut_off":10}]`]
+
+    outcome = out_of_time_json(5, sheltered: 5, waiting: 5, stranded: 10)
+    expect values(lines, "result.cut_short") == [`[{"lane":"b-hall","outcome":` + outcome + "}]"]
   })
 }

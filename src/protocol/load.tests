@@ -2,9 +2,9 @@
 import json
 import server/scenarios
 import ../main { with_server }
-import ../samples { describe, hillside, near_and_far }
+import ../samples { describe, hillside, narrow_and_wide, near_and_far }
 import ./client {
-  call, finished_json, load_hillside, notification, refusal, send, send_until_answered,
+  call, finished_json, load_hillside, load_town, notification, refusal, send, send_until_answered,
   start_slow_calls, values,
 }
 
@@ -43,8 +43,7 @@ fn load_line(people: u8, flaw: Flaw?, has_id: Bool) -> Text {
 
 test "a load that's refused leaves no neighborhood, until one succeeds" with scenarios {
   with_server(() => {
-    town = json.encode(near_and_far())
-    _ = send("a", call(0, "load", town))
+    load_town("a", near_and_far())
     if each(true, false) {
       expect values(send("a", load_line(10, :bad_number, has_id: true)), "error.code") == ["-32602"]
     } else {
@@ -55,7 +54,7 @@ test "a load that's refused leaves no neighborhood, until one succeeds" with sce
       expect send("a", call(2, method, `{}`)) == refusal(2, -32001, "load a neighborhood first")
     }
 
-    _ = send("a", call(3, "load", town))
+    load_town("a", near_and_far())
     expect values(send("a", call(4, "scenario", `{}`)), "result.outcome")
       == [finished_json(31, 20, 0)]
   })
@@ -99,5 +98,15 @@ test "a running call keeps its neighborhood, however a later load is refused" wi
     lines += send_until_answered("a", load + call(3, "scenario", `{}`), 3)
     expect values(lines, "error.code") == [code, "-32001"]
     expect values(lines, "result.ranking").map(ranking => ranking.count(`"minutes":1400`)) == [2]
+  })
+}
+
+test "a load inside a batch changes nothing" with scenarios {
+  with_server(() => {
+    load_town("a", narrow_and_wide())
+    expect send("a", "[" + call(1, "load", json.encode(hillside())).trim() + "]\n")
+      == refusal(none, -32600, "a request is one object, with a method")
+    expect values(send("a", call(2, "scenario", `{}`)), "result.outcome")
+      == [finished_json(10, 20, 0)]
   })
 }

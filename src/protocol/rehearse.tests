@@ -1,16 +1,17 @@
 // `rehearse`, and the cards that it takes.
 import json
-import server/scenarios
+import server/scenarios { write_bytes }
 import ../main { with_server }
 import ../neighborhood { ShelterEntry }
-import ../samples { crossroads, wider_hillside }
+import ../samples { crossroads, narrow_and_wide, wider_hillside }
 import ./client {
-  answer_to, better_cards, call, finished_json, load_hillside, refusal, result, send, values,
+  answer_to, better_cards, call, finished_json, load_hillside, load_town, out_of_time_json, refusal,
+  result, send, values,
 }
 
 test "a rehearsal counts everyone in each minute, and then answers" with scenarios {
   with_server(() => {
-    _ = send("a", call(0, "load", json.encode(crossroads())))
+    load_town("a", crossroads())
     lines = send("a", `{"jsonrpc":"2.0","id":1,"method":"rehearse"}` + "\n")
     expect values(lines, "params") == [
       `{"id":1,"minute":0,"sheltered":0,"remaining":4,"stranded":3}`,
@@ -48,10 +49,21 @@ test "a rehearsal takes cards, and a scenario's parameters" with scenarios {
     blocked = send("a", call(1, "rehearse", `{"closed":["oak-school"],"progress_every":8}`))
     expect values(blocked, "params.minute") == ["0", "8", "16"]
     expect values(blocked, "result.outcome") == [finished_json(17, 50, 0)]
-    expect values(send("a", call(1, "rehearse", `{"max_minutes":10}`)), "result.outcome") == [
-      `{"status":"cut_short","reason":"out_of_time","minutes_planned":10,`
-        + `"sheltered":40,"waiting":10,"stranded":0}`,
-    ]
+    expect values(send("a", call(1, "rehearse", `{"max_minutes":10}`)), "result.outcome")
+      == [out_of_time_json(10, sheltered: 40, waiting: 10, stranded: 0)]
+  })
+}
+
+test "a rehearsal that's cut short may not yet count all who will be stranded" with scenarios {
+  with_server(() => {
+    load_town("a", narrow_and_wide())
+    late_start = `"closed":["a-hall"],"cards":[{"block":"a","shelter":"hall","start":9}]`
+    short = send("a", call(1, "rehearse", `{"max_minutes":5,` + late_start + "}"))
+    expect values(short, "result.outcome")
+      == [out_of_time_json(5, sheltered: 10, waiting: 10, stranded: 0)]
+
+    whole = send("a", call(1, "rehearse", "\{{late_start}}"))
+    expect values(whole, "result.outcome") == [finished_json(9, 10, 10)]
   })
 }
 
@@ -60,7 +72,7 @@ const elm_falls_back_on_the_park = `"cards":[{"block":"elm","shelter":"school","
 
 test "an answer's card has a backup only if it was given one" with scenarios {
   with_server(() => {
-    _ = send("a", call(0, "load", json.encode(wider_hillside())))
+    load_town("a", wider_hillside())
     lines = send("a", call(1, "rehearse", "\{{elm_falls_back_on_the_park}}"))
     expect values(lines, "result.cards") == [
       `[{"block":"elm","shelter":"school","lanes":["elm-oak","oak-school"],"start":0,`
@@ -92,7 +104,7 @@ test "a bad backup is refused, with its block's name" with scenarios {
   with_server(() => {
     var description = wider_hillside()
     description.shelters.push(ShelterEntry { name: "island", size: 50 })
-    _ = send("a", call(0, "load", json.encode(description)))
+    load_town("a", description)
     (backup, problem) = each(
       ("school", "its backup is its own shelter"),
       ("oak", "no shelter is named 'oak'"),
@@ -118,5 +130,16 @@ test "nothing in a card is ignored, and nor are cards that are given to a scenar
     )
 
     expect values(send("a", request), "error.code") == ["-32602"]
+  })
+}
+
+test "a card with a duplicate key isn't JSON, and closes the connection" with scenarios {
+  with_server(() => {
+    load_town("a", narrow_and_wide())
+    params = `{"cards":[{"block":"a","shelter":"hall","start":1,"start":2}]}`
+    reply = write_bytes("a", call(1, "rehearse", params), 1s)
+    lines = reply.bytes().utf8_lossy()
+    expect values(lines, "error.code") == ["-32700"] and values(lines, "id") == ["null"]
+    expect reply.is_closed()
   })
 }
