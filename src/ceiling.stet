@@ -4,11 +4,7 @@ part proofs/ceiling
 
 import ./neighborhood { Lane, Place }
 import ./safety { Group, Leg, arriving, entering, leaving, obeys_every_rule }
-import ./scenario { Scenario, is_sealed, shortfall, strands }
-
-pub spec fn population(scenario: Scenario) -> Int {
-  scenario.neighborhood.places.sum(place => place.people)
-}
+import ./scenario { Scenario, is_sealed, population, shortfall, strands }
 
 pub spec fn headcount(groups: [Group]) -> Int { groups.sum(group => group.people) }
 

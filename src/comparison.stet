@@ -1,7 +1,8 @@
 // Tries each closure in turn, and reports which matters most.
 import json { Json }
 import ./cards { Cards }
-import ./drill { Finished, Outcome }
+import ./drill
+import ./outcome { Finished, Outcome }
 import ./ranking { Trial }
 import ./rehearsal
 import ./scenario { Scenario, cuts_off }

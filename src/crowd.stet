@@ -3,12 +3,12 @@
 part proofs/crowd
 
 import ./cards { Card, Cards }
-import ./ceiling { arrived_by, is_too_soon, population }
+import ./ceiling { arrived_by, is_too_soon }
 import ./drill { TimeLimit }
 import ./neighborhood { Lane, max_minutes }
-import ./plan { Census }
+import ./outcome { Census }
 import ./safety { Group, Leg, entering_by }
-import ./scenario { Scenario }
+import ./scenario { Scenario, population }
 
 pub type Stage = at_home | under_way | sheltered | stranded
 

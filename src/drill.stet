@@ -1,37 +1,19 @@
 // Runs one scenario, a minute at a time, until it finishes or something stops it.
-import json { Json }
 import ./bottlenecks { Bottlenecks }
-import ./ceiling { headcount, is_too_soon, no_plan_shelters_more, population }
+import ./ceiling { headcount, is_too_soon, no_plan_shelters_more }
 import ./first_come
 import ./grouping
 import ./hurrying
 import ./neighborhood { max_minutes }
+import ./outcome { CutShort, Finished, Outcome, Progress, StopReason }
 import ./plan { Plan, ends_in }
 import ./planner { Planner }
 import ./promptness { is_prompt }
 import ./safety { Group }
-import ./scenario { Scenario, strands }
+import ./scenario { Scenario, population, strands }
 import ./traffic { Traffic }
 
 pub type TimeLimit = Int where 0 <= it <= max_minutes
-pub type StopReason = out_of_time | canceled | shutting_down
-
-pub data Finished { minutes: Size, sheltered: Size, stranded: Size }
-
-// It has no field named `minutes`, so that a client can't take its time for a finishing time.
-pub data CutShort {
-  reason: StopReason,
-  minutes_planned: Size,
-  sheltered: Size,
-  waiting: Size,
-  stranded: Size,
-}
-
-pub type Outcome = finished(Finished) | cut_short(CutShort)
-pub Outcome is Json { tag = :member("status") }
-
-// While planning, `sheltered` is the most that any plan could shelter by this minute.
-pub data Progress { minute: Size, sheltered: Size, remaining: Size, stranded: Size }
 
 pub type Drill {
   pub readonly outcome: Outcome,

@@ -7,8 +7,9 @@ import server/listener
 import ./calls
 import ./cards { CardEntry, Cards }
 import ./comparison
-import ./drill { Outcome, Progress, Routed, StopReason, TimeLimit }
+import ./drill { Routed, TimeLimit }
 import ./neighborhood { Mistake, Name, Neighborhood, max_minutes }
+import ./outcome { Outcome, Progress, StopReason }
 import ./rehearsal { Rehearsal }
 import ./rehearsal_report { RehearsalReport }
 import ./report { Report }

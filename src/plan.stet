@@ -1,8 +1,8 @@
 // A plan that has passed the safety check, and where it has everyone in each minute.
-import json { Json }
-import ./ceiling { arrived_by, headcount, no_plan_shelters_more, population }
+import ./ceiling { arrived_by, headcount, no_plan_shelters_more }
+import ./outcome { Census }
 import ./safety { Group, Leg }
-import ./scenario { Scenario, strands }
+import ./scenario { Scenario, population, strands }
 
 // Anyone who isn't in a group stays at home. A plan that was cut short leaves more people there
 // than are stranded.
@@ -25,14 +25,6 @@ pub fn Plan.new(take scenario: Scenario, take groups: List<Group>) -> Plan {
   stranded = scenario.stranded()
   unplanned = scenario.neighborhood.population() - stranded - groups.sum(group => group.people)
   Plan { scenario, groups, stranded, unplanned }
-}
-
-pub data Census is Json {
-  minute: Size,
-  waiting: Size,
-  walking: Size,
-  sheltered: Size,
-  stranded: Size,
 }
 
 pub spec fn Plan.is_counted_by(self, census: Census, minute: Int) -> Bool {

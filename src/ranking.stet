@@ -1,5 +1,5 @@
 // Puts closures in order of the harm that they do.
-import ./drill { Finished, Outcome }
+import ./outcome { Finished, Outcome }
 
 // How the drill went with one more lane closed, and how many that left with no way to a shelter.
 pub data Trial { lane: Size, cut_off: Size, outcome: Outcome }

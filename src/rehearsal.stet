@@ -1,10 +1,9 @@
 // Plays out what people do with their cards, a minute at a time. NOTES.md has each minute's steps.
 import ./cards { Cards }
-import ./ceiling { population }
 import ./crowd { Crowd, people_at }
-import ./drill { CutShort, Finished, Outcome, Progress, StopReason, TimeLimit }
-import ./plan { Census }
-import ./scenario { Scenario, strands }
+import ./drill { TimeLimit }
+import ./outcome { Census, CutShort, Finished, Outcome, Progress, StopReason }
+import ./scenario { Scenario, population, strands }
 import ./signposts { Signpost }
 
 pub type Rehearsal {

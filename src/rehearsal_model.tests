@@ -2,16 +2,16 @@
 // step for everyone in every minute, and shares no code with the real one.
 import random
 import ./cards { CardEntry }
-import ./drill { CutShort, Finished, Outcome }
+import ./drill
 import ./neighborhood {
   BlockEntry, Description, LaneEntry, Neighborhood, ShelterEntry, max_minutes,
 }
-import ./plan { Census }
+import ./outcome { Census, CutShort, Finished, Outcome }
 import ./rehearsal_report { BlockResult, LaneQueue, RehearsalReport }
-import ./report { ShelterUse }
 import ./runs { run_rehearsal }
 import ./samples { checked, closing, is_drawn_as_shelter, random_scenario }
 import ./scenario { Scenario }
+import ./shelter_use { ShelterUse }
 
 const no_way = 1_000_000
 

@@ -2,10 +2,9 @@
 import json { Json }
 import ./cards { CardEntry }
 import ./crowd { Crowd }
-import ./drill { Outcome }
-import ./plan { Census }
+import ./outcome { Census, Outcome }
 import ./rehearsal { Rehearsal }
-import ./report { ShelterUse }
+import ./shelter_use { ShelterUse, shelter_uses }
 
 pub data RehearsalReport is Json {
   outcome: Outcome,
@@ -33,7 +32,7 @@ pub fn RehearsalReport.new(rehearsal: Rehearsal) -> RehearsalReport {
     cards: cards_in_use(crowd),
     blocks: block_results(crowd),
     queues: queues(rehearsal),
-    shelters: report.shelter_uses(crowd.scenario.neighborhood, crowd.guests),
+    shelters: shelter_uses(crowd.scenario.neighborhood, crowd.guests),
     timeline: rehearsal.timeline,
   }
 }

@@ -1,10 +1,12 @@
 // A drill as the client sees it, with names in place of numbers.
 import json { Json }
 import ./bottlenecks { Bottlenecks }
-import ./drill { Drill, Outcome }
+import ./drill { Drill }
 import ./neighborhood { Neighborhood }
-import ./plan { Census, Plan }
+import ./outcome { Census, Outcome }
+import ./plan { Plan }
 import ./scenario { Scenario }
+import ./shelter_use { ShelterUse, shelter_uses }
 
 pub data Report is Json {
   outcome: Outcome,
@@ -28,7 +30,6 @@ pub data Route {
 // `enters` has the minute in which the group enters each of its route's lanes.
 pub data Departure { people: Size, enters: List<u32>, arrives: Size }
 
-pub data ShelterUse { shelter: Text, people: Size, size: Size }
 pub data BlockCount { block: Text, people: Size }
 pub type Shortage = no_shelter | no_room
 pub data StrandedArea { blocks: List<Text>, stranded: Size, reason: Shortage }
@@ -101,18 +102,6 @@ fn arrivals(plan: Plan) -> List<Size> {
   var arrived = List<Size>.filled(plan.scenario.neighborhood.places.size, 0)
   for group in plan.groups { arrived[group.shelter()] += group.people }
   arrived
-}
-
-// `arrived` has the people who are sheltered at each place.
-pub fn shelter_uses(neighborhood: Neighborhood, arrived: [Size]) -> List<ShelterUse> {
-  var shelters = List<ShelterUse>()
-  for number, place in neighborhood.places {
-    if place.is_shelter {
-      shelters.push(ShelterUse { shelter: place.name, people: arrived[number], size: place.room })
-    }
-  }
-
-  shelters
 }
 
 fn left_at_home(plan: Plan) -> List<BlockCount> {

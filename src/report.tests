@@ -1,4 +1,5 @@
 import ./drill { TimeLimit }
+import ./outcome { Finished }
 import ./runs { finished, run_plan }
 import ./safety { Group, Leg }
 import ./samples {
@@ -177,7 +178,7 @@ test "people only wait at home for as long as their lane is busy" {
 
 test "people don't stand outside one shelter on their way to another" {
   report = report_on(closing(checked(near_and_far(to_park: ("hall", "park", 1, 10)))))
-  expect report.outcome is :finished(drill.Finished { minutes: 31, .. })
+  expect report.outcome is :finished(Finished { minutes: 31, .. })
   expect departures(report, "near", "park")
     == [Departure { people: 10, enters: [0, 1], arrives: 2 }]
 }

@@ -1,7 +1,8 @@
 // Runs plans and rehearsals for the other tests, with no listener and no interruptions.
 import ./cards { CardEntry }
-import ./drill { CutShort, Drill, Finished, Outcome, TimeLimit }
+import ./drill { Drill, TimeLimit }
 import ./neighborhood { max_minutes }
+import ./outcome { CutShort, Finished, Outcome }
 import ./planner { Planner }
 import ./rehearsal { Rehearsal }
 import ./samples { cards_for }

@@ -17,6 +17,10 @@ pub fn Scenario.also_closing(self, lane: Size) -> Scenario {
   scenario
 }
 
+pub spec fn population(scenario: Scenario) -> Int {
+  scenario.neighborhood.places.sum(place => place.people)
+}
+
 // Places that open lanes connect. Given time, anyone in an area can walk to any of its shelters.
 pub data Area { places: List<Size> = [], people: Int = 0, room: Int = 0 }
 
