@@ -1,23 +1,21 @@
 // The cards that are handed out, one to a block: as a client writes them, and once they're checked
 // and filled in.
 import json { Json }
-import ./neighborhood { Mistake, Neighborhood, max_minutes }
+import ./neighborhood { Minutes, Mistake, Neighborhood }
 import ./scenario { Scenario }
 import ./signposts { Signpost }
-
-pub type StartMinute = Int where 0 <= it <= max_minutes
 
 // These are any text, and not Names, so that the refusal of a bad one can name the card's block.
 pub data CardEntry is Json {
   block: Text,
   shelter: Text,
   lanes: List<Text>?,
-  start: StartMinute = 0,
+  start: Minutes = 0,
   backup: Text? = none,
 }
 
 // `backup` is the shelter that its people make for if they're diverted.
-pub data Card { shelter: Size, lanes: List<Size>, start: StartMinute, backup: Size? = none }
+pub data Card { shelter: Size, lanes: List<Size>, start: Minutes, backup: Size? = none }
 
 // Each place's card. Shelters have none, and nor do blocks that can't reach any room.
 pub type Cards = Frozen<List<Card?>>

@@ -1,4 +1,4 @@
-import ./drill { TimeLimit }
+import ./neighborhood { Minutes }
 import ./runs { finished, run_plan, run_rehearsal }
 import ./samples { cards_for, hillside_closing, is_drawn_as_shelter, random_scenario }
 
@@ -6,7 +6,7 @@ import ./samples { cards_for, hillside_closing, is_drawn_as_shelter, random_scen
 fn compare(
   baseline: Scenario,
   closures: [Size],
-  time_limit: TimeLimit = 999,
+  time_limit: Minutes = 999,
   children: Int = 999,
 ) -> Comparison {
   var checks = 0

@@ -4,8 +4,7 @@ part proofs/crowd
 
 import ./cards { Card, Cards }
 import ./ceiling { arrived_by, is_too_soon }
-import ./drill { TimeLimit }
-import ./neighborhood { Lane, max_minutes }
+import ./neighborhood { Lane, Minutes, max_minutes }
 import ./outcome { Census }
 import ./safety { Group, Leg, entering_by }
 import ./scenario { Scenario, population }
@@ -35,7 +34,7 @@ pub fn Party.is_settled(self) -> Bool { @stage is :sheltered | :stranded }
 pub type Crowd {
   pub readonly scenario: Scenario,
   pub readonly cards: Cards,
-  pub readonly minute: TimeLimit = 0,
+  pub readonly minute: Minutes = 0,
   pub readonly parties: List<Party>,
   // For each place, the people who are sheltered there.
   pub readonly guests: List<Size>,

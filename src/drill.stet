@@ -4,7 +4,7 @@ import ./ceiling { headcount, is_too_soon, no_plan_shelters_more }
 import ./first_come
 import ./grouping
 import ./hurrying
-import ./neighborhood { max_minutes }
+import ./neighborhood { Minutes }
 import ./outcome { CutShort, Finished, Outcome, Progress, StopReason }
 import ./plan { Plan, ends_in }
 import ./planner { Planner }
@@ -12,8 +12,6 @@ import ./promptness { is_prompt }
 import ./safety { Group }
 import ./scenario { Scenario, population, strands }
 import ./traffic { Traffic }
-
-pub type TimeLimit = Int where 0 <= it <= max_minutes
 
 pub type Drill {
   pub readonly outcome: Outcome,
@@ -66,7 +64,7 @@ pub type Routed { pub readonly scenario: Scenario, planner: Planner, stop_reason
 // is often enough for it to let other tasks run too.
 pub fn route(
   scenario: Scenario,
-  time_limit: TimeLimit,
+  time_limit: Minutes,
   announce: fn(Progress),
   interruption: fn() -> StopReason?,
 ) -> Routed {
@@ -151,7 +149,7 @@ fn Routed.check_too_soon(self, minute: Size, people: Size) {
 // Returns none if everyone who can be sheltered has a route.
 fn route_minute_by_minute(
   edit planner: Planner,
-  time_limit: TimeLimit,
+  time_limit: Minutes,
   announce: fn(Progress),
   interruption: fn() -> StopReason?,
 ) -> StopReason? {

@@ -1,9 +1,10 @@
 import sim
 import tasks
+import ./neighborhood { max_minutes }
 import ./runs { finished, out_of_time, run_plan, run_planner }
 import ./samples { hillside_closing, random_scenario }
 
-fn outcome_within(time_limit: TimeLimit) -> Outcome {
+fn outcome_within(time_limit: Minutes) -> Outcome {
   run_plan(hillside_closing([2]), time_limit).outcome
 }
 

@@ -7,8 +7,8 @@ import server/listener
 import ./calls
 import ./cards { CardEntry, Cards }
 import ./comparison
-import ./drill { Routed, TimeLimit }
-import ./neighborhood { Mistake, Name, Neighborhood, max_minutes }
+import ./drill { Routed }
+import ./neighborhood { Minutes, Mistake, Name, Neighborhood, max_minutes }
 import ./outcome { Outcome, Progress, StopReason }
 import ./rehearsal { Rehearsal }
 import ./rehearsal_report { RehearsalReport }
@@ -20,9 +20,9 @@ pub const limits: tasks.Limits = tasks.Limits { cpu: :per_slice(10s), memory: 51
 
 pub data Params is Json {
   closed: List<Name> = [],
-  max_minutes: TimeLimit = max_minutes,
+  max_minutes: Minutes = max_minutes,
   // The minutes between progress notices. With 0 there are none.
-  progress_every: TimeLimit = 1,
+  progress_every: Minutes = 1,
 }
 
 pub data RehearseParams is Json { cards: List<CardEntry> = [], common: format.Flat<Params> }
@@ -44,8 +44,8 @@ pub data Job {
   scenario: Scenario,
   // With cards, each scenario is rehearsed. Without them, it's planned.
   cards: Cards? = none,
-  time_limit: TimeLimit,
-  progress_every: TimeLimit,
+  time_limit: Minutes,
+  progress_every: Minutes,
 }
 
 pub fn for_scenario(id: Id, neighborhood: Frozen<Neighborhood>, params: Params) -> Job {

@@ -10,6 +10,9 @@ pub const max_minutes = 24 * 60
 
 pub type Name = Text where 1 <= it.size <= 100
 pub type Headcount = Int where 0 <= it <= 1_000_000
+
+// A length of time, or a minute of a drill, which goes by the time since the drill began.
+pub type Minutes = Int where 0 <= it <= max_minutes
 pub type WalkingTime = Int where 1 <= it <= max_minutes
 
 // The number of people who may enter a lane in one minute, from both ends together.

@@ -13,7 +13,7 @@
 // who have no route, and has them leave as late as they can, so they don't crowd in front of a
 // narrow lane.
 import graph
-import ./minutes { Minutes }
+import ./minute_set { MinuteSet }
 import ./neighborhood { max_minutes }
 import ./scenario { Scenario }
 import ./traffic { Traffic, Way }
@@ -55,7 +55,7 @@ pub type Planner {
   // For each place and minute, the people who stay for the next minute. The last are sheltered.
   staying: List<List<u32>>,
   // For each place, the minutes after which nobody stays.
-  deserted: List<Minutes>,
+  deserted: List<MinuteSet>,
   // For each place, a minute before which nobody without a route can get there, whatever is undone.
   // Searches skip those nodes, which keeps them to a thin band of the most recent minutes.
   earliest: List<Size>,
@@ -81,7 +81,7 @@ pub fn Planner.new(scenario: Scenario) -> Planner {
     goal: scenario.neighborhood.population() - scenario.stranded(),
     unrouted: places.map(place => Size(place.people)),
     staying: List.filled(places.size, List<u32>()),
-    deserted: List.filled(places.size, Minutes()),
+    deserted: List.filled(places.size, MinuteSet()),
     earliest: List.filled(places.size, Size(0)),
     misses: List.filled(places.size, Size(0)),
   }

@@ -1,7 +1,8 @@
 // Plays out what people do with their cards, a minute at a time. NOTES.md has each minute's steps.
 import ./cards { Cards }
 import ./crowd { Crowd, people_at }
-import ./drill { TimeLimit }
+import ./drill
+import ./neighborhood { Minutes }
 import ./outcome { Census, CutShort, Finished, Outcome, Progress, StopReason }
 import ./scenario { Scenario, population, strands }
 import ./signposts { Signpost }
@@ -79,7 +80,7 @@ pub proof fn never_beats_the_plan(
 pub fn run(
   scenario: Scenario,
   cards: Cards,
-  time_limit: TimeLimit,
+  time_limit: Minutes,
   announce: fn(Progress),
   interruption: fn() -> StopReason?,
 ) -> Rehearsal {

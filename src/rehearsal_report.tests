@@ -1,5 +1,4 @@
-import ./drill { TimeLimit }
-import ./neighborhood { max_minutes }
+import ./neighborhood { Minutes, max_minutes }
 import ./runs { finished, out_of_time, run_rehearsal }
 import ./samples { build, card, checked, closing, crossroads, hillside_closing, wider_hillside }
 import ./scenario { Scenario }
@@ -7,7 +6,7 @@ import ./scenario { Scenario }
 fn report_on(
   scenario: Scenario,
   entries: [CardEntry] = [],
-  time_limit: TimeLimit = max_minutes,
+  time_limit: Minutes = max_minutes,
 ) -> RehearsalReport {
   RehearsalReport(run_rehearsal(scenario, entries, time_limit))
 }

@@ -1,4 +1,4 @@
-import ./drill { TimeLimit }
+import ./neighborhood { Minutes }
 import ./outcome { Finished }
 import ./runs { finished, run_plan }
 import ./safety { Group, Leg }
@@ -6,7 +6,7 @@ import ./samples {
   build, checked, closing, hillside_closing, is_drawn_as_shelter, near_and_far, random_scenario,
 }
 
-fn report_on(scenario: Scenario, time_limit: TimeLimit = 999) -> Report {
+fn report_on(scenario: Scenario, time_limit: Minutes = 999) -> Report {
   Report(run_plan(scenario, time_limit))
 }
 

@@ -1,21 +1,21 @@
 // Runs plans and rehearsals for the other tests, with no listener and no interruptions.
 import ./cards { CardEntry }
-import ./drill { Drill, TimeLimit }
-import ./neighborhood { max_minutes }
+import ./drill { Drill }
+import ./neighborhood { Minutes, max_minutes }
 import ./outcome { CutShort, Finished, Outcome }
 import ./planner { Planner }
 import ./rehearsal { Rehearsal }
 import ./samples { cards_for }
 import ./scenario { Scenario }
 
-pub fn run_plan(scenario: Scenario, time_limit: TimeLimit = max_minutes) -> Drill {
+pub fn run_plan(scenario: Scenario, time_limit: Minutes = max_minutes) -> Drill {
   drill.route(scenario, time_limit, _ => {}, () => none).conclude()
 }
 
 pub fn run_rehearsal(
   scenario: Scenario,
   entries: [CardEntry] = [],
-  time_limit: TimeLimit = max_minutes,
+  time_limit: Minutes = max_minutes,
 ) -> Rehearsal {
   rehearsal.run(scenario, cards_for(scenario, entries), time_limit, _ => {}, () => none)
 }

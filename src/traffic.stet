@@ -1,5 +1,5 @@
 // How many people enter each open lane in each minute, and so where there's room for more.
-import ./minutes { Minutes }
+import ./minute_set { MinuteSet }
 import ./neighborhood { Capacity, WalkingTime }
 import ./safety { Group, Leg }
 import ./scenario { Scenario }
@@ -20,8 +20,8 @@ pub type Traffic {
   // For each minute and way, the people who enter it then.
   pub readonly entering: List<List<u16>> = [],
   // For each way, the minutes in which anyone enters it, and those in which it has room for more.
-  pub readonly in_use: List<Minutes>,
-  pub readonly with_room: List<Minutes>,
+  pub readonly in_use: List<MinuteSet>,
+  pub readonly with_room: List<MinuteSet>,
 }
 
 // It has no minutes yet.
@@ -39,8 +39,8 @@ pub fn Traffic.new(scenario: Scenario) -> Traffic {
   }
 
   Traffic {
-    in_use: List.filled(ways.size, Minutes()),
-    with_room: List.filled(ways.size, Minutes()),
+    in_use: List.filled(ways.size, MinuteSet()),
+    with_room: List.filled(ways.size, MinuteSet()),
     ways,
     ways_from,
     first_ways,

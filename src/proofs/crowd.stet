@@ -13,7 +13,7 @@ spec fn groups_of(parties: [Party]) -> [Group] {
   }
 }
 
-proof fn groups_are_the_sheltered(parties: [Party], scenario: Scenario, now: TimeLimit) {
+proof fn groups_are_the_sheltered(parties: [Party], scenario: Scenario, now: Minutes) {
   require every party in parties { walks_safely(party, scenario, now) }
 
   spec groups = groups_of(parties)

@@ -1,7 +1,7 @@
-type Minute = Int where 0 <= it <= max_minutes
+import ./neighborhood { Minutes }
 
-test "a search from any minute finds what a plain set would" (added: List<Minute>, removals: u8) {
-  var minutes = Minutes(), members = Set<Int>()
+test "a search from any minute finds what a plain set would" (added: List<Minutes>, removals: u8) {
+  var minutes = MinuteSet(), members = Set<Int>()
   for i, minute in added + [each(0, 63, 64, max_minutes)] {
     minutes.set(minute, true)
     members.add(minute)

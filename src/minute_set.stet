@@ -4,17 +4,17 @@ import ./neighborhood { max_minutes }
 const word_count = max_minutes / 64 + 1
 const every_bit = ~u64(0)
 
-pub type Minutes { words: [u64; word_count] }
+pub type MinuteSet { words: [u64; word_count] }
 
-pub fn Minutes.new() -> Minutes { Minutes { words: [0; word_count] } }
+pub fn MinuteSet.new() -> MinuteSet { MinuteSet { words: [0; word_count] } }
 
-pub fn Minutes.set(edit self, minute: Size, is_member: Bool) {
+pub fn MinuteSet.set(edit self, minute: Size, is_member: Bool) {
   bit = u64(1) << (minute % 64)
   if is_member { @words[minute / 64] |= bit } else { @words[minute / 64] &= ~bit }
 }
 
 // The first member that isn't before `minute`.
-pub fn Minutes.first_from(self, minute: Size) -> Size? {
+pub fn MinuteSet.first_from(self, minute: Size) -> Size? {
   var wanted = every_bit <<% u64(minute % 64)
   for i in minute / 64..word_count {
     word = @words[i] & wanted
@@ -26,7 +26,7 @@ pub fn Minutes.first_from(self, minute: Size) -> Size? {
 }
 
 // The last member that isn't after `minute`.
-pub fn Minutes.last_until(self, minute: Int) -> Size? {
+pub fn MinuteSet.last_until(self, minute: Int) -> Size? {
   if minute < 0 { return none }
   var wanted = every_bit >> (63 - minute % 64)
   for i in reverse 0..=minute / 64 {
