@@ -1,8 +1,8 @@
 // Tries each closure in turn, and reports which matters most.
 import json { Json }
 import ./cards { Cards }
-import ./drill
 import ./outcome { Finished, Outcome }
+import ./planned_drill
 import ./ranking { Trial }
 import ./rehearsal
 import ./scenario { Scenario, cuts_off }
@@ -114,7 +114,7 @@ pub fn run<E>(
 pub spec fn is_true_of(outcome: Outcome, scenario: Scenario, cards: Cards?) -> Bool {
   match cards {
     some(given) => rehearsal.is_true_of(outcome, scenario, given)
-    none => drill.is_true_of(outcome, scenario)
+    none => planned_drill.is_true_of(outcome, scenario)
   }
 }
 

@@ -5,7 +5,7 @@ import ./safety { Group, Leg }
 import ./traffic { Way }
 
 // People who have walked together so far. They have no legs while they're still at home.
-data Party {
+data Band {
   people: Size,
   legs: List<Leg> = [],
   // The places that they've ever left, which saves searching a long walk at every step.
@@ -14,35 +14,35 @@ data Party {
 
 // Plays the planner's minutes through, and follows who ends up where.
 pub fn groups_of(planner: Planner) -> List<Group> {
-  var parties_at = List<List<Party>>()
+  var bands_at = List<List<Band>>()
   for number, place in planner.scenario.neighborhood.places {
     people = place.people - planner.unrouted[number]
-    parties_at.push(if people > 0 { [Party { people }] } else { [] })
+    bands_at.push(if people > 0 { [Band { people }] } else { [] })
   }
 
-  var arrivals = List.filled(planner.minute + 1, List<(Size, Party)>())
+  var arrivals = List.filled(planner.minute + 1, List<(Size, Band)>())
   for minute, entering in planner.traffic.entering {
-    for (place, party) in replace(edit arrivals[minute], []) { parties_at[place].push(party) }
+    for (place, band) in replace(edit arrivals[minute], []) { bands_at[place].push(band) }
     for number, way in planner.traffic.ways {
       var places_left = Int(entering[number])
       while places_left > 0 {
-        var party = take_newest(edit parties_at[way.from], places_left)
-        places_left -= party.people
-        party.walk(way, minute)
-        arrivals[minute + way.minutes].push((way.to, party))
+        var band = take_newest(edit bands_at[way.from], places_left)
+        places_left -= band.people
+        band.walk(way, minute)
+        arrivals[minute + way.minutes].push((way.to, band))
       }
     }
   }
 
   var groups = List<Group>()
-  for parties in take parties_at {
-    for party in take parties { groups.push(party.into_group()) }
+  for bands in take bands_at {
+    for band in take bands { groups.push(band.into_group()) }
   }
 
   groups
 }
 
-fn Party.into_group(take self) -> Group {
+fn Band.into_group(take self) -> Group {
   var legs = take @legs
   legs.shrink_to_fit()
   Group { people: @people, legs }
@@ -62,15 +62,15 @@ pub fn join_alike(edit groups: List<Group>) {
 
 // The newest arrivals leave first, so people do their waiting at home where they can, and whoever
 // reaches a shelter first gets to stay.
-fn take_newest(edit parties: List<Party>, at_most: Size) -> Party {
-  edit newest = parties[parties.size - 1]
-  if newest.people <= at_most { return parties.remove(parties.size - 1) }
+fn take_newest(edit bands: List<Band>, at_most: Size) -> Band {
+  edit newest = bands[bands.size - 1]
+  if newest.people <= at_most { return bands.remove(bands.size - 1) }
   newest.people -= at_most
-  Party { ..newest, people: at_most }
+  Band { ..newest, people: at_most }
 }
 
 // People who would come back to a place wait there instead, which only frees room in the lanes.
-fn Party.walk(edit self, way: Way, start: Size) {
+fn Band.walk(edit self, way: Way, start: Size) {
   @has_left.add(way.from)
   if @has_left.has(way.to) and @legs.find_where(leg => leg.from == way.to) is some(first_left) {
     @legs.truncate(first_left)

@@ -21,12 +21,12 @@ test "those who find a shelter full walk on to the next" {
 }
 
 test "a walk that comes back to a place becomes a wait there" {
-  var party = Party { people: 1 }
+  var band = Band { people: 1 }
   for start, (from, to) in [(0, 1), (1, 2), (2, 1), (1, 3)] {
-    party.walk(Way { lane: start, from, to, minutes: 1, capacity: 1 }, start)
+    band.walk(Way { lane: start, from, to, minutes: 1, capacity: 1 }, start)
   }
 
-  expect party.legs.map(leg => (leg.from, leg.to, leg.start)) == [(0, 1, 0), (1, 3, 3)]
+  expect band.legs.map(leg => (leg.from, leg.to, leg.start)) == [(0, 1, 0), (1, 3, 3)]
 }
 
 // A call can be stopped after any search, so each of those states has to make a safe plan, in

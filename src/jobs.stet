@@ -7,12 +7,12 @@ import server/listener
 import ./calls
 import ./cards { CardEntry, Cards }
 import ./comparison
-import ./drill { Routed }
 import ./neighborhood { Minutes, Mistake, Name, Neighborhood, max_minutes }
 import ./outcome { Outcome, Progress, StopReason }
+import ./plan_report { PlanReport }
+import ./planned_drill { Routed }
 import ./rehearsal { Rehearsal }
 import ./rehearsal_report { RehearsalReport }
-import ./report { Report }
 import ./rpc { Id, Refusal }
 import ./scenario { Scenario }
 
@@ -175,7 +175,7 @@ fn Job.report(self) -> RawJson {
 
   routed = @route(@scenario, none)
   cores.compute(() => {
-    report = Report(routed.conclude())  // The plan is freed before the JSON is written.
+    report = PlanReport(routed.conclude())  // The plan is freed before the JSON is written.
     json.encode_raw(report)
   }) else fail Abandoned {}
 }
@@ -196,7 +196,7 @@ fn Job.run_child(self, scenario: Scenario, cards: Cards?, closure: Size?) -> Out
 }
 
 fn Job.route(self, scenario: Scenario, closure: Size?) -> Routed {
-  drill.route(
+  planned_drill.route(
     scenario,
     @time_limit,
     progress => @announce(closure, progress),

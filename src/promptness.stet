@@ -132,14 +132,14 @@ fn is_soonest(scenario: Scenario, groups: [Group], slots: [List<Slot>], own: Gro
       if i > 0 and could_walk_instead(scenario, groups, own, other) { other.legs[i - 1].end >= now }
     }
 
-    now = first_chance(scenario, groups, slots, leg, now)
+    now = first_free_minute(scenario, groups, slots, leg, now)
       + scenario.neighborhood.lanes[leg.lane].minutes
   }
 
   now >= own.arrival()
 }
 
-fn first_chance(
+fn first_free_minute(
   scenario: Scenario,
   groups: [Group],
   slots: [List<Slot>],

@@ -1,9 +1,9 @@
 // Plays out what people do with their cards, a minute at a time. NOTES.md has each minute's steps.
 import ./cards { Cards }
 import ./crowd { Crowd, people_at }
-import ./drill
 import ./neighborhood { Minutes }
 import ./outcome { Census, CutShort, Finished, Outcome, Progress, StopReason }
+import ./planned_drill
 import ./scenario { Scenario, population, strands }
 import ./signposts { Signpost }
 
@@ -61,7 +61,7 @@ pub proof fn never_beats_the_plan(
   planned: Finished,
 ) {
   require is_true_of(:finished(rehearsed), scenario, cards)
-  require drill.is_true_of(:finished(planned), scenario)
+  require planned_drill.is_true_of(:finished(planned), scenario)
   claim rehearsed.stranded == planned.stranded and rehearsed.minutes >= planned.minutes
 
   prove every people: Crowd {

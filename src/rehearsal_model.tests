@@ -2,11 +2,11 @@
 // step for everyone in every minute, and shares no code with the real one.
 import random
 import ./cards { CardEntry }
-import ./drill
 import ./neighborhood {
   BlockEntry, Description, LaneEntry, Neighborhood, ShelterEntry, max_minutes,
 }
 import ./outcome { Census, CutShort, Finished, Outcome }
+import ./planned_drill
 import ./rehearsal_report { BlockResult, LaneQueue, RehearsalReport }
 import ./runs { run_rehearsal }
 import ./samples { checked, closing, is_drawn_as_shelter, random_scenario }
@@ -385,7 +385,7 @@ test "a rehearsal is the model's where backups fill while people queue outside o
 test "a rehearsal strands as many as the plan, and never gets ahead of it" (seed: u32) {
   scenario = random_scenario(seed)
   var most = List<Size>()
-  routed = drill.route(scenario, max_minutes, now => most.push(now.sheltered), () => none)
+  routed = planned_drill.route(scenario, max_minutes, now => most.push(now.sheltered), () => none)
   :finished(planned) = routed.conclude().outcome else panic("the plan didn't finish")
   for given in each_kind_of_cards(scenario.neighborhood, seed) {
     answer = real(scenario, given, max_minutes)

@@ -1,15 +1,15 @@
 // Runs plans and rehearsals for the other tests, with no listener and no interruptions.
 import ./cards { CardEntry }
-import ./drill { Drill }
 import ./neighborhood { Minutes, max_minutes }
 import ./outcome { CutShort, Finished, Outcome }
+import ./planned_drill { PlannedDrill }
 import ./planner { Planner }
 import ./rehearsal { Rehearsal }
 import ./samples { cards_for }
 import ./scenario { Scenario }
 
-pub fn run_plan(scenario: Scenario, time_limit: Minutes = max_minutes) -> Drill {
-  drill.route(scenario, time_limit, _ => {}, () => none).conclude()
+pub fn run_plan(scenario: Scenario, time_limit: Minutes = max_minutes) -> PlannedDrill {
+  planned_drill.route(scenario, time_limit, _ => {}, () => none).conclude()
 }
 
 pub fn run_rehearsal(

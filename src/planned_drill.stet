@@ -1,4 +1,4 @@
-// Runs one scenario, a minute at a time, until it finishes or something stops it.
+// Plans one scenario, a minute at a time, until it finishes or something stops it.
 import ./bottlenecks { Bottlenecks }
 import ./ceiling { headcount, is_too_soon, no_plan_shelters_more }
 import ./first_come
@@ -13,7 +13,7 @@ import ./safety { Group }
 import ./scenario { Scenario, population, strands }
 import ./traffic { Traffic }
 
-pub type Drill {
+pub type PlannedDrill {
   pub readonly outcome: Outcome,
   pub readonly plan: Plan,
   pub readonly bottlenecks: Bottlenecks?,
@@ -75,7 +75,7 @@ pub fn route(
   Routed { scenario, planner, stop_reason }
 }
 
-pub fn Routed.conclude(self) -> Drill {
+pub fn Routed.conclude(self) -> PlannedDrill {
   claim identical(result.plan.scenario, @scenario)
   claim is_true_of(result.outcome, @scenario)
 
@@ -89,7 +89,7 @@ pub fn Routed.conclude(self) -> Drill {
     panic("the plan keeps someone waiting without need")
   }
 
-  Drill { outcome, plan, bottlenecks: bottlenecks.find(@planner) }
+  PlannedDrill { outcome, plan, bottlenecks: bottlenecks.find(@planner) }
 }
 
 // The outcome that `conclude` would give, without settling who arrives when.

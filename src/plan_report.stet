@@ -1,14 +1,14 @@
-// A drill as the client sees it, with names in place of numbers.
+// A planned drill as the client sees it, with names in place of numbers.
 import json { Json }
 import ./bottlenecks { Bottlenecks }
-import ./drill { Drill }
 import ./neighborhood { Neighborhood }
 import ./outcome { Census, Outcome }
 import ./plan { Plan }
+import ./planned_drill { PlannedDrill }
 import ./scenario { Scenario }
 import ./shelter_use { ShelterUse, shelter_uses }
 
-pub data Report is Json {
+pub data PlanReport is Json {
   outcome: Outcome,
   routes: List<Route>,
   shelters: List<ShelterUse>,
@@ -36,7 +36,7 @@ pub data StrandedArea { blocks: List<Text>, stranded: Size, reason: Shortage }
 pub data NamedLane { lane: Text, from: Text, to: Text, full_minutes: Size }
 pub data NamedBottlenecks { minute: Size, lanes: List<NamedLane>, shelters: List<Text> }
 
-pub fn Report.new(drill: Drill) -> Report {
+pub fn PlanReport.new(drill: PlannedDrill) -> PlanReport {
   claim result.outcome == drill.outcome
 
   // The timeline has the plan's count for each minute, up to the outcome's last.
@@ -52,7 +52,7 @@ pub fn Report.new(drill: Drill) -> Report {
     :cut_short(part) => part.minutes_planned
   }
 
-  Report {
+  PlanReport {
     outcome: drill.outcome,
     routes: routes(plan),
     shelters: shelter_uses(plan.scenario.neighborhood, arrivals(plan)),

@@ -6,8 +6,8 @@ import ./samples {
   build, checked, closing, hillside_closing, is_drawn_as_shelter, near_and_far, random_scenario,
 }
 
-fn report_on(scenario: Scenario, time_limit: Minutes = 999) -> Report {
-  Report(run_plan(scenario, time_limit))
+fn report_on(scenario: Scenario, time_limit: Minutes = 999) -> PlanReport {
+  PlanReport(run_plan(scenario, time_limit))
 }
 
 test "a report names the routes, the bottleneck and who is left" {
@@ -53,7 +53,7 @@ test "every shelter is listed, but bottlenecks aren't if no minute was planned" 
     ShelterUse { shelter: "t", people: 5, size: 9 },
   ]
 
-  canceled = Report(drill.route(scenario, 999, _ => {}, () => :canceled).conclude())
+  canceled = PlanReport(planned_drill.route(scenario, 999, _ => {}, () => :canceled).conclude())
   expect not json.encode(canceled).contains("bottlenecks")
   expect canceled.left_at_home == [BlockCount { block: "a", people: 5 }]
 }
@@ -104,7 +104,7 @@ test "a report's names lead back to the plan that was checked" (seed: u32, time_
   scenario = random_scenario(seed)
   neighborhood = scenario.neighborhood
   concluded = run_plan(scenario, time_limit)
-  report = Report(concluded)
+  report = PlanReport(concluded)
   groups = report.routes.flat_map(route => groups_on(route, neighborhood))
   expect groups.map(group => "{group}").sorted()
     == concluded.plan.groups.map(group => "{group}").sorted()
@@ -155,7 +155,7 @@ test "an area is short of room exactly if open lanes lead from it to a shelter" 
   }
 }
 
-fn departures(report: Report, block: Str, shelter: Str) -> List<Departure> {
+fn departures(report: PlanReport, block: Str, shelter: Str) -> List<Departure> {
   report.routes
     .filter(route => route.block == block and route.shelter == shelter)
     .flat_map(route => route.groups)
