@@ -129,10 +129,12 @@ pub fn run(
   }
 }
 
+data Turn { party: Size, lane: Size }
+
 // Decides who goes first, and which way the diverted go.
 type Marshal {
   // The parties that are waiting for a lane, wherever they are, in the order that they may go.
-  line: List<Size> = [],
+  line: List<Turn> = [],
   // The signposts lead to these shelters.
   with_room: List<Size> = [],
   signposts: List<Signpost?>,
@@ -150,47 +152,74 @@ fn Marshal.new(scenario: Scenario, cards: Cards) -> Marshal {
   }
 }
 
+// The four steps are those in NOTES.md. Closures don't change and shelters never empty, so until a
+// shelter fills, the first three can only affect those who have just reached a place.
 fn Marshal.play_minute(edit self, edit crowd: Crowd) {
-  // Closures don't change and shelters never empty, so until a backup fills, the first two steps
-  // can only affect those who have just reached a place.
   var newcomers = crowd.newcomers()
+  divert_the_blocked(edit crowd, newcomers)
+  @fill_shelters(edit crowd, edit newcomers)
+  @choose_lanes(edit crowd, edit newcomers)
+  @fill_lanes(edit crowd)
+}
+
+// Step 1.
+fn divert_the_blocked(edit crowd: Crowd, newcomers: [Size]) {
   for party in newcomers { crowd.divert_if_blocked(party) }
+}
+
+// Step 2. Each party seeks shelter where it stands, unless it's bound for a backup elsewhere. If
+// that fills a backup, everyone gets another turn, since some may stand at a shelter that has room.
+fn Marshal.fill_shelters(edit self, edit crowd: Crowd, edit newcomers: [Size]) {
   put_in_order(edit newcomers, crowd)
-  @take_in(edit crowd, newcomers)
-
-  // Those who were turned away have lost the precedence of a card.
-  newcomers.retain(party => crowd.can_act(party))
-  put_in_order(edit newcomers, crowd)
-  @line.append(newcomers)
-
-  // Those who were bound for a full backup may be standing at a shelter that has room.
-  while @forget_full_backups(crowd) {
-    @take_in(edit crowd, @line)
-    @line.retain(party => crowd.can_act(party))
-  }
-
-  @update_signposts(crowd)
-  var still_waiting = List<Size>()
-  for party in @line {
-    lane = @next_lane(crowd, party) else {
-      crowd.strand(party)
-      continue
+  var seekers = copy newcomers
+  loop {
+    for party in seekers {
+      if crowd.can_act(party) and @next_to_backup(crowd, party) is none {
+        crowd.seek_shelter(party)
+      }
     }
 
-    waiting = crowd.enter(party, lane)
-    @minutes_lost[lane] += waiting
-    if waiting > 0 { still_waiting.push(party) }
-  }
-
-  @line = still_waiting
-}
-
-// Each party seeks shelter where it stands, unless it's bound for a backup elsewhere.
-fn Marshal.take_in(self, edit crowd: Crowd, parties: [Size]) {
-  for party in parties {
-    if @next_to_backup(crowd, party) is none { crowd.seek_shelter(party) }
+    if not @forget_full_backups(crowd) { return }
+    seekers = @parties_in_line() + newcomers
   }
 }
+
+// Step 3. Each party that's still outside gets in line for its next lane, or is stranded. If a
+// shelter has filled, those who were in line choose again, and keep their order.
+fn Marshal.choose_lanes(edit self, edit crowd: Crowd, edit newcomers: [Size]) {
+  put_in_order(edit newcomers, crowd)  // Those who were turned away have lost a card's precedence.
+  var choosers = copy newcomers
+  if @update_signposts(crowd) {
+    choosers = @parties_in_line() + newcomers
+    @line.clear()
+  }
+
+  for party in choosers {
+    if not crowd.can_act(party) { continue }
+    match @next_lane(crowd, party) {
+      some(lane) => @line.push(Turn { party, lane })
+      none => crowd.strand(party)
+    }
+  }
+}
+
+// Step 4. Those who don't fit stay in line.
+fn Marshal.fill_lanes(edit self, edit crowd: Crowd) {
+  var still_waiting = 0
+  for i in 0..@line.size {
+    turn = @line[i]
+    waiting = crowd.enter(turn.party, turn.lane)
+    @minutes_lost[turn.lane] += waiting
+    if waiting > 0 {
+      @line[still_waiting] = turn
+      still_waiting += 1
+    }
+  }
+
+  @line.truncate(still_waiting)
+}
+
+fn Marshal.parties_in_line(self) -> List<Size> { @line.map(turn => turn.party) }
 
 // Those whose backup is full or cut off make for the nearest room, so that nobody is stranded while
 // they can still reach some.
@@ -213,22 +242,27 @@ fn Marshal.forget_full_backups(edit self, crowd: Crowd) -> Bool {
   @to_backups.size < count
 }
 
-// Orders parties that reached their places in the same minute. The last tie, between a lane's two
-// ends, can't arise: one block's card never takes a lane both ways, and its diverted people all
-// follow the same signposts in any one minute.
-fn put_in_order(edit parties: List<Size>, crowd: Crowd) {
+// Orders parties that reached their places in the same minute: by home block, and then with those
+// who are still on their card first. The last tie, between a lane's two ends, can't arise: one
+// block's card never takes a lane both ways, and its diverted people all follow the same signposts
+// in any one minute.
+fn put_in_order(edit parties: [Size], crowd: Crowd) {
+  // The two keys share an Int for speed. With a tuple, a rehearsal in which everyone walks alone
+  // does half as much work again.
   parties.sort_by_int(number => {
     party = crowd.parties[number]
     2 * party.home + if party.is_diverted { 1 } else { 0 }
   })
 }
 
-fn Marshal.update_signposts(edit self, crowd: Crowd) {
+// Returns whether they changed.
+fn Marshal.update_signposts(edit self, crowd: Crowd) -> Bool {
   with_room = List
     .filled_by(crowd.guests.size, place => Size(place))
     .filter(place => crowd.room_at(place) > 0)
-  if with_room != @with_room {
-    @signposts = signposts.toward(crowd.scenario, with_room)
-    @with_room = with_room
-  }
+  if with_room == @with_room { return false }
+
+  @signposts = signposts.toward(crowd.scenario, with_room)
+  @with_room = with_room
+  true
 }
