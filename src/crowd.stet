@@ -51,7 +51,7 @@ pub type Crowd {
   claim no_lane_is_overfull(@scenario, @parties, @minute, @entered)
 
 // The party is where an unbroken walk from its home has taken it, along open lanes and at their
-// pace. It's never sheltered or stranded while it's in a lane.
+// pace. It isn't sheltered or stranded before its `since`.
 spec fn walks_safely(party: Party, scenario: Scenario, minute: Int) -> Bool {
   legs = party.legs
   places = scenario.neighborhood.places
@@ -64,10 +64,7 @@ spec fn walks_safely(party: Party, scenario: Scenario, minute: Int) -> Bool {
     and legs.size <= party.since
     and (party.stage is :at_home | :under_way or party.since <= minute)
     and if legs.last() is some(last) {
-      legs[0].from == party.home
-        and last.to == party.place
-        and (last.end == party.since or (party.stage is :sheltered and last.end < party.since))
-        and party.stage is not :at_home
+      legs[0].from == party.home and last.to == party.place and party.stage is not :at_home
     } else {
       party.place == party.home and party.stage is :at_home | :stranded
     }
@@ -115,12 +112,17 @@ spec fn keeps_to_its_card(
     }
 }
 
-// Whoever is sheltered went in at the minute that their walk ended. The only exception is for
-// diverted people whose card has a backup, who may stand outside another shelter until it fills.
+// A party's `since` is the minute that its walk ends, so whoever is sheltered went in just then.
+// The only exception is for diverted people whose card has a backup. They may stand outside another
+// shelter until the backup fills, and so go in later.
 spec fn goes_in_on_arrival(party: Party, cards: [Card?]) -> Bool {
   last = party.legs.last() else return true
   last.end == party.since
-    or (party.is_diverted and cards.get(party.home) is some(some(card)) and card.backup is not none)
+    or (last.end < party.since
+      and party.stage is :sheltered
+      and party.is_diverted
+      and cards.get(party.home) is some(some(card))
+      and card.backup is not none)
 }
 
 spec fn counts_everyone_once(scenario: Scenario, parties: [Party]) -> Bool {
@@ -261,6 +263,8 @@ pub fn Crowd.seek_shelter(edit self, number: Size) {
   Party { people, place, .. } = @parties[number]
   admitted = min(people, @room_at(place))
   if admitted > 0 {
+    // This keeps `goes_in_on_arrival` true, whoever calls. Only a bug in the caller can cause the
+    // panic, by not letting a party seek shelter in the minute that it arrived.
     if @parties[number].since < @minute and @backup_of(number) is none {
       panic("a party was kept outside a shelter that had room")
     }

@@ -13,8 +13,15 @@ spec fn groups_of(parties: [Party]) -> [Group] {
   }
 }
 
-proof fn groups_are_the_sheltered(parties: [Party], scenario: Scenario, now: Minutes) {
-  require every party in parties { walks_safely(party, scenario, now) }
+proof fn groups_are_the_sheltered(
+  parties: [Party],
+  scenario: Scenario,
+  cards: [Card?],
+  now: Minutes,
+) {
+  require every party in parties {
+    walks_safely(party, scenario, now) and goes_in_on_arrival(party, cards)
+  }
 
   spec groups = groups_of(parties)
   claim every group in groups {
@@ -32,7 +39,7 @@ proof fn groups_are_the_sheltered(parties: [Party], scenario: Scenario, now: Min
   }
 
   if parties.size > 0 {
-    groups_are_the_sheltered(parties[..parties.size - 1], scenario, now)
+    groups_are_the_sheltered(parties[..parties.size - 1], scenario, cards, now)
   }
 }
 
@@ -41,5 +48,5 @@ proof fn the_sheltered_make_a_plan(crowd: Crowd) {
   claim safety.obeys_every_rule(crowd.scenario, groups)
   claim arrived_by(groups, crowd.minute) == people_at(crowd.parties, :sheltered)
 
-  groups_are_the_sheltered(crowd.parties, crowd.scenario, crowd.minute)
+  groups_are_the_sheltered(crowd.parties, crowd.scenario, crowd.cards, crowd.minute)
 }
