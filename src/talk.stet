@@ -4,6 +4,7 @@ import net
 import tasks
 import server/listener
 import ./calls { Calls }
+import ./job_params { CompareParams, Params, RehearseParams }
 import ./jobs
 import ./neighborhood { Description, Mistake, Neighborhood }
 import ./rpc { Id, Refusal, Request }
@@ -135,18 +136,18 @@ fn Session.obey(edit self, request: Request) -> RawJson? {
     "load" => @load(request.read_params<Description>())
     "scenario" => {
       // Without an id, nobody could be told the result, so there's nothing to do.
-      calls.start(jobs.for_scenario(try request.id, @loaded(), request.read_params<jobs.Params>()))
+      calls.start(job_params.for_scenario(try request.id, @loaded(), request.read_params<Params>()))
       none
     }
     "rehearse" => {
       calls.start(
-        jobs.for_rehearsal(try request.id, @loaded(), request.read_params<jobs.RehearseParams>())
+        job_params.for_rehearsal(try request.id, @loaded(), request.read_params<RehearseParams>())
       )
       none
     }
     "compare" => {
       calls.start(
-        jobs.for_comparison(try request.id, @loaded(), request.read_params<jobs.CompareParams>())
+        job_params.for_comparison(try request.id, @loaded(), request.read_params<CompareParams>())
       )
       none
     }
