@@ -30,8 +30,11 @@ pub data RankedClosure {
 pub data UnrankedClosure { lane: Text, outcome: Outcome }
 
 // `run_child` is given a scenario, the cards, and the lane that it adds to the closed ones, which
-// is none for the baseline. Children run one at a time, so a comparison needs only one scenario's
-// memory, and one that's stopped early has as many whole results as it could.
+// is none for the baseline. It can't just capture the cards, since the claims have to know that
+// they're these.
+//
+// Children run one at a time, so a comparison needs only one scenario's memory, and one that's
+// stopped early has as many whole results as it could.
 pub fn run<E>(
   baseline: Scenario,
   cards: Cards?,

@@ -35,7 +35,7 @@ pub fn for_scenario(id: Id, neighborhood: Frozen<Neighborhood>, params: Params) 
 
   Job {
     id,
-    work: :one_scenario,
+    work: :plan,
     scenario: Scenario { neighborhood, closed: Set.of(neighborhood.find_lanes(params.closed)) },
     time_limit: params.max_minutes,
     progress_every: params.progress_every,
@@ -49,11 +49,11 @@ pub fn for_rehearsal(id: Id, neighborhood: Frozen<Neighborhood>, params: Rehears
   }
 
   claim if succeeds {
-    result.cards is some(made) and cards.hands_out(neighborhood, params.cards, made)
+    result.work is :rehearse(made) and cards.hands_out(neighborhood, params.cards, made)
   }
 
   job = for_scenario(id, neighborhood, params.common.value)
-  Job { ..job, cards: cards.fill_in(neighborhood, params.cards) }
+  Job { ..job, work: :rehearse(cards.fill_in(neighborhood, params.cards)) }
 }
 
 pub fn for_comparison(id: Id, neighborhood: Frozen<Neighborhood>, params: CompareParams) -> Job {
@@ -64,7 +64,7 @@ pub fn for_comparison(id: Id, neighborhood: Frozen<Neighborhood>, params: Compar
 
   // It tries the lanes that the client named, or else the open ones.
   claim if succeeds {
-    result.work is :compare(closures) and every number, lane in neighborhood.lanes {
+    result.work is :compare(closures, _) and every number, lane in neighborhood.lanes {
       closures.has(number)
         == if params.closures is some(names) {
           names.any(name => name == lane.name)
@@ -77,8 +77,9 @@ pub fn for_comparison(id: Id, neighborhood: Frozen<Neighborhood>, params: Compar
   // Its children are rehearsed if it was given any list of cards, even an empty one.
   claim if succeeds {
     match params.cards {
-      some(given) => result.cards is some(made) and cards.hands_out(neighborhood, given, made)
-      none => result.cards is none
+      some(given) =>
+        result.work is :compare(_, some(made)) and cards.hands_out(neighborhood, given, made)
+      none => result.work is :compare(_, none)
     }
   }
 
@@ -100,5 +101,5 @@ pub fn for_comparison(id: Id, neighborhood: Frozen<Neighborhood>, params: Compar
     none
   }
 
-  Job { ..baseline, work: :compare(closures), cards: filled_in }
+  Job { ..baseline, work: :compare(closures, filled_in) }
 }

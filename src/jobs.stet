@@ -17,15 +17,15 @@ import ./scenario { Scenario }
 
 pub const limits: tasks.Limits = tasks.Limits { cpu: :per_slice(10s), memory: 512 << 20 }
 
-pub type Work = one_scenario | compare(closures: List<Size>)
+// There's a case for each method. A comparison's children are rehearsed if it has cards, and
+// otherwise they're planned.
+pub type Work = plan | rehearse(cards: Cards) | compare(closures: List<Size>, cards: Cards?)
 
 // A job keeps the neighborhood that it began with, even if the client loads another.
 pub data Job {
   id: Id,
   work: Work,
   scenario: Scenario,
-  // With cards, each scenario is rehearsed. Without them, it's planned.
-  cards: Cards? = none,
   time_limit: Minutes,
   progress_every: Minutes,
 }
@@ -56,31 +56,36 @@ fn Job.answer(self) -> Text {
 
 fn Job.result(self) -> RawJson {
   match @work {
-    :one_scenario => @report()
-    :compare(closures) => json.encode_raw(
-      comparison.run(
-        @scenario,
-        @cards,
-        closures,
-        (scenario, cards, closure) => @run_child(scenario, cards, closure),
-        () => @interruption() is not none,
-      )
-    )
+    :plan => @plan_report()
+    :rehearse(cards) => @rehearsal_report(cards)
+    :compare(closures, cards) => @comparison_report(closures, cards)
   }
 }
 
-// Writing out a large plan can take seconds, so a helper thread does that.
-fn Job.report(self) -> RawJson {
-  if @cards is some(cards) {
-    rehearsed = @rehearse(@scenario, cards, none)
-    return cores.compute(() => json.encode_raw(RehearsalReport(rehearsed))) else fail Abandoned {}
-  }
-
+// Writing out a large answer can take seconds, so a helper thread does that.
+fn Job.plan_report(self) -> RawJson {
   routed = @route(@scenario, none)
   cores.compute(() => {
     report = PlanReport(routed.conclude())  // The plan is freed before the JSON is written.
     json.encode_raw(report)
   }) else fail Abandoned {}
+}
+
+fn Job.rehearsal_report(self, cards: Cards) -> RawJson {
+  rehearsed = @rehearse(@scenario, cards, none)
+  cores.compute(() => json.encode_raw(RehearsalReport(rehearsed))) else fail Abandoned {}
+}
+
+fn Job.comparison_report(self, closures: [Size], cards: Cards?) -> RawJson {
+  compared = comparison.run(
+    @scenario,
+    cards,
+    closures,
+    (scenario, given, closure) => @run_child(scenario, given, closure),
+    () => @interruption() is not none,
+  )
+
+  json.encode_raw(compared)
 }
 
 // A child runs inside its parent's task and under its id, so one cancel reaches them all.
