@@ -22,41 +22,47 @@ pub table Problem | code: Int {
 
 pub data Refusal { problem: Problem, message: Text }
 
-// A line that isn't a request. It has whatever id and method can be read.
-pub data BadLine { id: Id?, method: Text?, refusal: Refusal }
+// A line of JSON, which may or may not be a request.
+pub type Message { document: json.Doc }
 
-pub fn parse(line: [u8]) -> Request {
-  message = json.parse(line) catch e { fail bad_line(none, none, :not_json, e.public_message()) }
-  named = message.at("method").as_text()
-  id: Id? = match message.at("id").value() {
+// A message that isn't a request. It has an id if one can be read.
+pub data BadRequest { id: Id?, refusal: Refusal }
+
+pub fn parse(line: [u8]) -> Message {
+  document = json.parse(line) catch e {
+    fail Refusal { problem: :not_json, message: e.public_message() }
+  }
+
+  Message { document }
+}
+
+// The method that it names, whatever else is wrong with it.
+pub fn Message.method(self) -> Str? { @document.at("method").as_text() }
+
+pub fn Message.request(self) -> Request {
+  id: Id? = match @document.at("id").value() {
     :missing => none
     :number(digits) if digits.to_int() is some(number) => :number(number)
     :text(text) if text.size <= max_id_size => :text(text)
-    else => fail bad_line(none, named, :invalid_request, "an id is an integer or a short string")
+    else => fail bad_request(none, "an id is an integer or a short string")
   }
 
-  method =
-    named else fail bad_line(id, none, :invalid_request, "a request is one object, with a method")
-  if message.at("jsonrpc").as_text() != "2.0" {
-    fail bad_line(id, method, :invalid_request, `a request needs "jsonrpc":"2.0"`)
+  method = @method() else fail bad_request(id, "a request is one object, with a method")
+  if @document.at("jsonrpc").as_text() != "2.0" {
+    fail bad_request(id, `a request needs "jsonrpc":"2.0"`)
   }
 
   // Otherwise a misspelled "params", or a "closed" that's outside it, would leave a lane open.
-  message.root().deny_unknown_names(["jsonrpc", "id", "method", "params"]) catch _ {
-    fail bad_line(
-      id,
-      method,
-      :invalid_request,
-      "a request can only have jsonrpc, id, method and params",
-    )
+  @document.root().deny_unknown_names(["jsonrpc", "id", "method", "params"]) catch _ {
+    fail bad_request(id, "a request can only have jsonrpc, id, method and params")
   }
 
-  params = message.at("params")
+  params = @document.at("params")
   Request { id, method, params: if params.has_value() { params.json() } else { `{}` } }
 }
 
-fn bad_line(id: Id?, method: Str?, problem: Problem, message: Str) -> BadLine {
-  BadLine { id, method, refusal: Refusal { problem, message } }
+fn bad_request(id: Id?, message: Str) -> BadRequest {
+  BadRequest { id, refusal: Refusal { problem: :invalid_request, message } }
 }
 
 // An unknown field is refused, since a misspelled "closed" would otherwise leave a lane open.

@@ -1,14 +1,15 @@
 fn answer_to(line: Str) -> (Id?, Problem)? {
-  _ = parse(line) catch bad { return (bad.id, bad.refusal.problem) }
+  message = parse(line) catch refusal { return (none, refusal.problem) }
+  _ = message.request() catch bad { return (bad.id, bad.refusal.problem) }
   none
 }
 
 test "an id is a number, a string or missing, and params may be left out" {
-  expect parse(`{"jsonrpc":"2.0","id":7,"method":"m","params":{"a":1}}`)
+  expect parse(`{"jsonrpc":"2.0","id":7,"method":"m","params":{"a":1}}`).request()
     == Request { id: :number(7), method: "m", params: `{"a":1}` }
-  expect parse(`{"jsonrpc":"2.0","id":"7","method":"m"}`)
+  expect parse(`{"jsonrpc":"2.0","id":"7","method":"m"}`).request()
     == Request { id: :text("7"), method: "m", params: `{}` }
-  expect parse(`{"jsonrpc":"2.0","method":"m"}`).id is none
+  expect parse(`{"jsonrpc":"2.0","method":"m"}`).request().id is none
 }
 
 test "a line that isn't a request is refused, under its id if it has one" {
@@ -28,7 +29,7 @@ test "no member of a request is ignored, whatever its name" (name: Text, value: 
 }
 
 test "any bytes are parsed or refused" (line: List<u8>) {
-  _ = parse(line) catch _ { return }
+  _ = parse(line).request() catch _ { return }
 }
 
 test "an answer is one line, whatever its message holds" (id: Id?, refusal: Refusal) {

@@ -7,7 +7,7 @@ import ./calls { Calls }
 import ./job_params { CompareParams, Params, RehearseParams }
 import ./jobs
 import ./neighborhood { Description, Mistake, Neighborhood }
-import ./rpc { Id, Refusal, Request }
+import ./rpc { Id, Message, Refusal, Request }
 
 const max_line_size = 1 << 20
 const idle_timeout = 10m
@@ -71,15 +71,12 @@ type Next = carry_on | hang_up
 fn Session.handle_line(edit self, edit connection: listener.Connection, line: [u8]) -> Next {
   if line.trim().is_empty() { return :carry_on }
 
-  request = rpc.parse(line) catch bad {
-    if bad.method is some(method) { @forget_if_replaced(method) }
-    send(edit connection, rpc.error_line(bad.id, bad.refusal))
-
-    // This client may be speaking some other protocol.
-    return if bad.refusal.problem is :not_json { :hang_up } else { :carry_on }
+  message = rpc.parse(line) catch refusal {
+    send(edit connection, rpc.error_line(none, refusal))
+    return :hang_up  // This client may be speaking some other protocol.
   }
 
-  if @answer(request) is some(answer) { send(edit connection, answer) }
+  if @answer(message) is some(answer) { send(edit connection, answer) }
   :carry_on
 }
 
@@ -106,7 +103,13 @@ fn send_last_answers(edit connection: listener.Connection) {
 }
 
 // Returns none for a notification, or for a call that a job will answer later.
-fn Session.answer(edit self, request: Request) -> Text? {
+fn Session.answer(edit self, message: Message) -> Text? {
+  claim message.method() == "load" or identical(@neighborhood, old @neighborhood)
+
+  // A client that sends a load is done with the old neighborhood, however the load is refused.
+  if message.method() == "load" { @neighborhood = none }
+
+  request = message.request() catch bad { return rpc.error_line(bad.id, bad.refusal) }
   result = @obey(request) catch e {
     refusal = match e {
       Refusal(refusal) => refusal
@@ -120,6 +123,8 @@ fn Session.answer(edit self, request: Request) -> Text? {
 }
 
 fn Session.obey(edit self, request: Request) -> RawJson? {
+  proved require request.method != "load" or @neighborhood is none
+
   // A load that's refused leaves no neighborhood, and only a load changes it.
   claim if request.method == "load" {
     fails == (@neighborhood is none)
@@ -127,7 +132,6 @@ fn Session.obey(edit self, request: Request) -> RawJson? {
     identical(@neighborhood, old @neighborhood)
   }
 
-  @forget_if_replaced(request.method)
   if request.id is some(id) and calls.is_running(id) {
     fail Refusal { problem: :invalid_request, message: "a running call already has this id" }
   }
@@ -157,11 +161,6 @@ fn Session.obey(edit self, request: Request) -> RawJson? {
     }
     else => fail Refusal { problem: :no_such_method, message: "there's no such method" }
   }
-}
-
-// A client that sends a load is done with the old neighborhood, even if the load is refused.
-fn Session.forget_if_replaced(edit self, method: Str) {
-  if method == "load" { @neighborhood = none }
 }
 
 fn Session.loaded(self) -> Frozen<Neighborhood> {
