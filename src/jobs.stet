@@ -66,7 +66,7 @@ fn Job.result(self) -> RawJson {
 fn Job.plan_report(self) -> RawJson {
   routed = @route(@scenario, none)
   cores.compute(() => {
-    report = PlanReport(routed.conclude())  // The plan is freed before the JSON is written.
+    report = PlanReport(routed.whole_drill())  // The plan is freed before the JSON is written.
     json.encode_raw(report)
   }) else fail Abandoned {}
 }
@@ -96,7 +96,7 @@ fn Job.run_child(self, scenario: Scenario, cards: Cards?, closure: Size?) -> Out
     @rehearse(scenario, given, closure).outcome
   } else {
     routed = @route(scenario, closure)
-    cores.compute(() => routed.outcome()) else fail Abandoned {}
+    cores.compute(() => routed.outcome_only()) else fail Abandoned {}
   }
 
   calls.post_notice(rpc.notice_line("child", @notice(closure).put("outcome", outcome)))

@@ -53,7 +53,7 @@ test "every shelter is listed, but bottlenecks aren't if no minute was planned" 
     ShelterUse { shelter: "t", people: 5, size: 9 },
   ]
 
-  canceled = PlanReport(planned_drill.route(scenario, 999, _ => {}, () => :canceled).conclude())
+  canceled = PlanReport(planned_drill.route(scenario, 999, _ => {}, () => :canceled).whole_drill())
   expect not json.encode(canceled).contains("bottlenecks")
   expect canceled.left_at_home == [BlockCount { block: "a", people: 5 }]
 }

@@ -75,7 +75,8 @@ pub fn route(
   Routed { scenario, planner, stop_reason }
 }
 
-pub fn Routed.conclude(self) -> PlannedDrill {
+// Settles who arrives when, checks the plan, and finds its bottlenecks.
+pub fn Routed.whole_drill(self) -> PlannedDrill {
   claim identical(result.plan.scenario, @scenario)
   claim is_true_of(result.outcome, @scenario)
 
@@ -83,7 +84,7 @@ pub fn Routed.conclude(self) -> PlannedDrill {
   if @planner.is_done() { @settle(edit groups) }
 
   plan = Plan(@scenario, groups)
-  outcome = @outcome_of(plan)
+  outcome = @judge(plan)
   if outcome is :finished(whole)
       and not promptness.keeps_nobody_waiting(@scenario, plan.groups, whole.minutes) {
     panic("the plan keeps someone waiting without need")
@@ -92,11 +93,12 @@ pub fn Routed.conclude(self) -> PlannedDrill {
   PlannedDrill { outcome, plan, bottlenecks: bottlenecks.find(@planner) }
 }
 
-// The outcome that `conclude` would give, without settling who arrives when.
-pub fn Routed.outcome(self) -> Outcome {
+// The outcome that `whole_drill` would give, for a comparison's child. It checks the plan too, but
+// skips settling who arrives when.
+pub fn Routed.outcome_only(self) -> Outcome {
   claim is_true_of(result, @scenario)
 
-  @outcome_of(Plan(@scenario, grouping.groups_of(@planner)))
+  @judge(Plan(@scenario, grouping.groups_of(@planner)))
 }
 
 // Each of the two steps can leave lane room that the other could use. They only ever make arrivals
@@ -111,7 +113,8 @@ fn Routed.settle(self, edit groups: List<Group>) {
   grouping.join_alike(edit groups)
 }
 
-fn Routed.outcome_of(self, plan: Plan) -> Outcome {
+// Says whether the plan finishes the drill, and checks that no quicker one was missed.
+fn Routed.judge(self, plan: Plan) -> Outcome {
   proved require identical(plan.scenario, @scenario)
   claim describes(result, @scenario, plan.groups) and cannot_be_beaten(result, @scenario)
 

@@ -28,7 +28,7 @@ test "a time limit cuts a drill short, unless it's just enough" {
 }
 
 test "a drill with nobody to shelter is finished at once, even if it's canceled" {
-  expect route(hillside_closing([1, 2]), 0, _ => {}, () => :canceled).conclude().outcome
+  expect route(hillside_closing([1, 2]), 0, _ => {}, () => :canceled).whole_drill().outcome
     == finished(0, 0, 50)
 }
 
@@ -45,7 +45,7 @@ test "wherever it's interrupted, a drill is whole or says that it isn't" (seed: 
     },
   )
 
-  drill = routed.conclude()
+  drill = routed.whole_drill()
   match drill.outcome {
     :finished(_) => expect drill.outcome == run_plan(scenario).outcome
     :cut_short(part) => {
@@ -63,7 +63,7 @@ test "a drill can't end on the word of a planner that gave up too soon" {
   // It sits out the minute in which it could have finished.
   planner.allow_another_minute()
   routed = Routed { scenario, planner, stop_reason: :out_of_time }
-  expect tasks.isolated(() => routed.conclude().outcome) fails tasks.StopReport { .. }
+  expect tasks.isolated(() => routed.whole_drill().outcome) fails tasks.StopReport { .. }
 }
 
 test "a drill can't finish with a plan that's slower than it needs to be" {
@@ -75,8 +75,8 @@ test "a drill can't finish with a plan that's slower than it needs to be" {
 
   expect planner.is_done()
   routed = Routed { scenario, planner, stop_reason: none }
-  expect tasks.isolated(() => routed.outcome()) fails tasks.StopReport { .. }
+  expect tasks.isolated(() => routed.outcome_only()) fails tasks.StopReport { .. }
 
   // This plan is only slow because people wait, so moving them up mends it.
-  expect routed.conclude().outcome == finished(5, 50, 0)
+  expect routed.whole_drill().outcome == finished(5, 50, 0)
 }

@@ -16,7 +16,12 @@ import graph
 import ./minute_set { MinuteSet }
 import ./neighborhood { max_minutes }
 import ./scenario { Scenario }
-import ./traffic { Traffic, Way }
+import ./traffic { Traffic, Way, opposite }
+
+// The minutes that each miss takes off a place's promise. Without that, each of a minute's searches
+// would wander into the same jams as the last. Any value gives a plan that ends as soon, but the
+// routes and the speed depend on it, and slow/towns.py shows the speed.
+const miss_penalty = 20
 
 data Node { place: Size, minute: Size }
 
@@ -180,7 +185,7 @@ fn Planner.first_chance(self, outward: Size, minute: Size) -> Size? {
   minutes = @traffic.ways[outward].minutes
   by_walking = @traffic.with_room[outward].first_from(minute).map(start => start + minutes)
   by_taking_over =
-    @traffic.in_use[outward ^ 1].first_from(max(minute - minutes, 0)) else return by_walking
+    @traffic.in_use[opposite(outward)].first_from(max(minute - minutes, 0)) else return by_walking
   min(by_taking_over, by_walking else by_taking_over)
 }
 
@@ -227,11 +232,9 @@ fn Search.add_lead(edit self, place: Size, lead: Lead) {
   @leads.push(lead, is_more_promising)
 }
 
-// This is the latest that anyone could leave home to be at the node, less a penalty, without which
-// each of a minute's searches would wander into the same jams as the last. Its weight only affects
-// speed, and slow/towns.py shows how.
+// The latest that anyone could leave home to be at the node, less the penalty for its misses.
 fn Planner.promise(self, node: Node) -> Int {
-  node.minute - Int(@distances[node.place]) - 20 * @misses[node.place]
+  node.minute - Int(@distances[node.place]) - miss_penalty * @misses[node.place]
 }
 
 fn is_more_promising(a: Lead, b: Lead) -> Bool { (a.promise, a.step) > (b.promise, b.step) }
@@ -250,7 +253,7 @@ fn Search.path_from(self, first: Size) -> List<Step> {
 // direction in turn has the lane's whole capacity.
 inline fn Planner.last_chance(self, outward: Size, minute: Size) -> (Node, Size)? {
   Way { to: place, minutes, .. } = @traffic.ways[outward]
-  inward = outward ^ 1
+  inward = opposite(outward)
   last_out = @traffic.in_use[outward].last_until(minute)
   clear_from = last_out.map(start => start + minutes) else 0
   if @traffic.with_room[inward].last_until(minute - minutes) is some(start)

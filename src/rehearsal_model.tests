@@ -386,7 +386,7 @@ test "a rehearsal strands as many as the plan, and never gets ahead of it" (seed
   scenario = random_scenario(seed)
   var most = List<Size>()
   routed = planned_drill.route(scenario, max_minutes, now => most.push(now.sheltered), () => none)
-  :finished(planned) = routed.conclude().outcome else panic("the plan didn't finish")
+  :finished(planned) = routed.whole_drill().outcome else panic("the plan didn't finish")
   for given in each_kind_of_cards(scenario.neighborhood, seed) {
     answer = real(scenario, given, max_minutes)
     :finished(rehearsed) = answer.outcome else panic("the rehearsal didn't finish")

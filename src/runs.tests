@@ -9,7 +9,7 @@ import ./samples { cards_for }
 import ./scenario { Scenario }
 
 pub fn run_plan(scenario: Scenario, time_limit: Minutes = max_minutes) -> PlannedDrill {
-  planned_drill.route(scenario, time_limit, _ => {}, () => none).conclude()
+  planned_drill.route(scenario, time_limit, _ => {}, () => none).whole_drill()
 }
 
 pub fn run_rehearsal(

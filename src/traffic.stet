@@ -4,8 +4,11 @@ import ./neighborhood { Capacity, WalkingTime }
 import ./safety { Group, Leg }
 import ./scenario { Scenario }
 
-// One direction of an open lane. Ways come in pairs, so the opposite of way n is `n ^ 1`.
+// One direction of an open lane.
 pub data Way { lane: Size, from: Size, to: Size, minutes: WalkingTime, capacity: Capacity }
+
+// The same lane in the other direction. A lane's two ways are numbered 2n and 2n + 1.
+pub fn opposite(way: Size) -> Size { way ^ 1 }
 
 pub fn Way.leg(self, start: Size) -> Leg {
   end = start + @minutes
@@ -72,7 +75,7 @@ pub fn Traffic.add_along(edit self, legs: [Leg], change: Int) {
 
 pub fn Traffic.way_of(self, leg: Leg) -> Size {
   first = @first_ways[leg.lane] else panic("a leg isn't on an open lane")
-  if @ways[first].from == leg.from { first } else { first + 1 }
+  if @ways[first].from == leg.from { first } else { opposite(first) }
 }
 
 // How many more could walk this leg, without meeting anyone head-on.
@@ -107,6 +110,6 @@ pub fn Traffic.last_opening(self, way: Size, from: Size, latest: Int) -> Size? {
 // Of those whom one would meet by entering the way in `start`, when the last set off.
 fn Traffic.last_oncoming(self, way: Size, start: Size) -> Size? {
   minutes = @ways[way].minutes
-  last = try @in_use[way ^ 1].last_until(start + minutes - 1)
+  last = try @in_use[opposite(way)].last_until(start + minutes - 1)
   if last + minutes > start { last } else { none }
 }
