@@ -2,6 +2,7 @@
 // and filled in.
 import json { Json }
 import ./neighborhood { Minutes, Mistake, Neighborhood }
+import ./positions { positions_where }
 import ./scenario { Scenario }
 import ./signposts { Signpost }
 
@@ -38,8 +39,7 @@ pub fn fill_in(neighborhood: Frozen<Neighborhood>, entries: [CardEntry]) -> Card
     cards[block] = guide.read(block, entry)
   }
 
-  with_room =
-    List.filled_by(places.size, place => Size(place)).filter(place => places[place].room > 0)
+  with_room = positions_where(places.size, place => places[place].room > 0)
   nearest = signposts.toward(guide.all_open, with_room)
   for block, place in places {
     if not place.is_shelter and cards[block] is none and nearest[block] is some(signpost) {

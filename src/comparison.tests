@@ -1,4 +1,5 @@
 import ./neighborhood { Minutes }
+import ./positions { positions_where }
 import ./runs { finished, run_plan, run_rehearsal }
 import ./samples { cards_for, hillside_closing, is_drawn_as_shelter, random_scenario }
 
@@ -116,9 +117,7 @@ fn count_cut_off(baseline: Scenario, closure: Str) -> Int {
 }
 
 fn open_lanes(scenario: Scenario) -> List<Size> {
-  List
-    .filled_by(scenario.neighborhood.lanes.size, lane => Size(lane))
-    .filter(lane => not scenario.closed.has(lane))
+  positions_where(scenario.neighborhood.lanes.size, lane => not scenario.closed.has(lane))
 }
 
 fn compare_rehearsals(baseline: Scenario) -> Comparison {

@@ -6,6 +6,7 @@
 // who can beat them. That changes no shelter's count, and it ends because arrivals only get
 // earlier.
 import graph
+import ./positions { positions_where }
 import ./safety { Group, Leg }
 import ./scenario { Scenario }
 import ./traffic { Traffic }
@@ -78,7 +79,7 @@ fn Seating.swap_some(edit self, edit traffic: Traffic, edit search: graph.Search
 
 // A place's cost is the first minute in which someone at home can be there, in nobody's way.
 fn Seating.find_quickest_walks(self, traffic: Traffic, edit search: graph.Search) {
-  homes = List.filled_by(@at_home.size, place => Size(place)).filter(place => @at_home[place] > 0)
+  homes = positions_where(@at_home.size, place => @at_home[place] > 0)
 
   // allow(slow-guard): it visits each start once, as the search itself does.
   search.start(homes.map(home => graph.Step { to: home, cost: 0 }))

@@ -4,6 +4,7 @@ import json { Json }
 import ./cards { CardEntry, Cards }
 import ./jobs { Job }
 import ./neighborhood { Minutes, Mistake, Name, Neighborhood, max_minutes }
+import ./positions { positions_where }
 import ./rpc { Id }
 import ./scenario { Scenario }
 
@@ -88,7 +89,7 @@ pub fn for_comparison(id: Id, neighborhood: Frozen<Neighborhood>, params: Compar
   closures = if params.closures is some(names) {
     neighborhood.find_lanes(names)
   } else {
-    List.filled_by(neighborhood.lanes.size, lane => Size(lane)).filter(lane => not closed.has(lane))
+    positions_where(neighborhood.lanes.size, lane => not closed.has(lane))
   }
 
   if closures.first_where(lane => closed.has(lane)) is some(lane) {

@@ -15,6 +15,7 @@
 import graph
 import ./minute_set { MinuteSet }
 import ./neighborhood { max_minutes }
+import ./positions { positions_where }
 import ./scenario { Scenario }
 import ./traffic { Traffic, Way, opposite }
 
@@ -74,15 +75,10 @@ pub type Planner {
 
 pub fn Planner.new(scenario: Scenario) -> Planner {
   places = scenario.neighborhood.places
-  var shelters = List<Size>()
-  for number, place in places {
-    if place.is_shelter { shelters.push(number) }
-  }
-
   var planner = Planner {
     scenario,
     traffic: Traffic(scenario),
-    shelters,
+    shelters: positions_where(places.size, place => places[place].is_shelter),
     goal: scenario.neighborhood.population() - scenario.stranded(),
     unrouted: places.map(place => Size(place.people)),
     staying: List.filled(places.size, List<u32>()),
@@ -111,7 +107,7 @@ fn Planner.measure_distances(edit self) {
   count = @traffic.ways_from.size
   network = graph.Network.from_edges(count, @traffic.ways.map(way => (Int(way.from), Int(way.to))))
     else panic("a lane leads out of the neighborhood")
-  homes = List.filled_by(count, place => place).filter(place => @unrouted[place] > 0)
+  homes = positions_where(count, place => @unrouted[place] > 0)
   paths = network.shortest_paths(homes, @traffic.ways.map(way => u32(way.minutes)))
 
   // In an area with nobody left to route, there's nothing to steer toward.

@@ -4,6 +4,7 @@ import ./crowd { Crowd, people_at }
 import ./neighborhood { Minutes }
 import ./outcome { Census, CutShort, Finished, Outcome, Progress, StopReason }
 import ./planned_drill
+import ./positions { positions_where }
 import ./scenario { Scenario, population, strands }
 import ./signposts { Signpost }
 
@@ -257,9 +258,7 @@ fn put_in_order(edit parties: [Size], crowd: Crowd) {
 
 // Returns whether they changed.
 fn Marshal.update_signposts(edit self, crowd: Crowd) -> Bool {
-  with_room = List
-    .filled_by(crowd.guests.size, place => Size(place))
-    .filter(place => crowd.room_at(place) > 0)
+  with_room = positions_where(crowd.guests.size, place => crowd.room_at(place) > 0)
   if with_room == @with_room { return false }
 
   @signposts = signposts.toward(crowd.scenario, with_room)
