@@ -1,7 +1,8 @@
 // A neighborhood as the association describes it, and as the planner sees it once it's checked.
 import json { Json }
 
-// These are the server's quotas. Together they bound the memory that one scenario needs.
+// These are the server's quotas. They limit the size of a neighborhood, but a plan within them can
+// still need more memory than `jobs.limits` allows a call. README.md says when.
 pub const max_people = 100_000
 pub const max_blocks = 1_000
 pub const max_shelters = 100

@@ -17,7 +17,8 @@ pub const options: listener.Options = listener.Options {
   read_timeout: 60s,
   shutdown_timeout: 4s,
   files_per_connection: 0,
-  // This is about what one scenario needs at all of the quotas.
+  // This only decides how many connections the listener takes, and isn't a limit. One large plan
+  // can need far more: each call may use up to `jobs.limits.memory`.
   memory_per_connection: 64 << 20,
   limits: tasks.Limits {
     cpu: :per_slice(10s),
