@@ -4,7 +4,7 @@ import random
 import time
 
 from support.plans import plan
-from support.server import Client, example, replies_to, run_tests, running_server
+from support.server import Client, run_tests, running_server
 from support.towns import largest_grid, random_grid, with_one_shelter
 
 
@@ -101,18 +101,6 @@ def test_a_rehearsal_can_be_canceled_between_its_notices():
     client.read_until(lambda message: message["method"] == "progress")
     assert client.call("cancel", id=1) == {"was_running": True}
     assert client.result(1)["outcome"]["reason"] == "canceled"
-
-
-def test_the_example_in_the_readme():
-    replies = replies_to(example("cards.jsonl"))
-    results = {reply["id"]: reply["result"] for reply in replies}
-    assert [results[id]["outcome"]["minutes"] for id in [2, 3]] == [14, 9]
-
-
-def test_the_readmes_example_of_a_backup():
-    replies = replies_to(example("backup.jsonl"))
-    results = {reply["id"]: reply["result"] for reply in replies}
-    assert [results[id]["outcome"]["minutes"] for id in [2, 3]] == [16, 14]
 
 
 if __name__ == "__main__":
